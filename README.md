@@ -1,0 +1,3 @@
+# Combing the Page
+
+An erasure poetry partner for the terminal. SPEC.md says what it's for.

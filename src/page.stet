@@ -1,0 +1,81 @@
+// The writer's prose, and where each of its words stands.
+import unicode
+
+const tab_stop = 8
+
+// `line` counts from 0. `start` is a byte offset in that line, and `column` is a screen column.
+pub data Word { text: Text, line: Size, start: Size, column: Size }
+
+pub type Page { pub readonly lines: List<Text>, pub readonly words: List<Word> }
+
+pub fn Page.new(prose: Str) -> Page {
+  lines = prose.lines().map(line => printable(line))
+  var words = List<Word>()
+  for number, line in lines { words.append(words_in(line, number)) }
+  Page { lines, words }
+}
+
+// Turns tabs and control characters into spaces, so that every character has a known width, and
+// pasted text can't send commands to the terminal.
+fn printable(line: Str) -> Text {
+  var shown = "", column = 0
+  for letter in unicode.graphemes(line) {
+    piece: Text = if letter == "\t" {
+      " ".repeat(tab_stop - column % tab_stop)
+    } else if letter.chars.any(c => c.is_unsafe_to_print()) {
+      " "
+    } else {
+      letter
+    }
+
+    shown.add(piece)
+    column += unicode.display_width(piece)
+  }
+
+  shown
+}
+
+fn is_word_letter(letter: Str) -> Bool {
+  letter.chars.first() is some(c) and (unicode.is_letter(c) or unicode.is_digit(c))
+}
+
+// An apostrophe, a hyphen or a soft hyphen is part of a word when it stands between two letters.
+fn is_joiner(letter: Str) -> Bool { letter is "'" | "’" | "-" | "\u{ad}" }
+
+fn words_in(line: Str, number: Size) -> List<Word> {
+  letters = unicode.graphemes(line).list()
+  var words = List<Word>(), start = 0, column = 0, is_in_word = false
+  for at, letter in letters {
+    joins = is_joiner(letter) and letters.get(at + 1) is some(next) and is_word_letter(next)
+    if is_in_word and (is_word_letter(letter) or joins) {
+      words[words.size - 1].text.add(letter)
+    } else {
+      is_in_word = is_word_letter(letter)
+      if is_in_word {
+        words.push(Word { text: letter, line: number, start, column })
+      }
+    }
+
+    start += letter.size
+    column += unicode.display_width(letter)
+  }
+
+  words
+}
+
+// The page with nothing left on it but the chosen words, which are given in the page's order.
+pub fn Page.emptied(self, chosen: [Size]) -> List<Text> {
+  var lines = @lines.map(_ => Text()), widths = @lines.map(_ => 0)
+  for index in chosen {
+    word = @words[index]
+    lines[word.line].add(" ".repeat(word.column - widths[word.line]) + word.text)
+    widths[word.line] = word.column + unicode.display_width(word.text)
+  }
+
+  lines
+}
+
+// The form in which words are compared, so that "Don’t" is the same as "don't".
+pub fn spelling(text: Str) -> Text {
+  unicode.nfc(unicode.lower(text)).replace("’", "'").replace("\u{ad}", "")
+}

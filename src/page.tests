@@ -1,0 +1,53 @@
+fn words_of(prose: Str) -> List<Text> { Page.new(prose).words.map(word => word.text) }
+
+test "words keep their inner apostrophes and hyphens, and lose other punctuation" {
+  expect words_of("\"Don’t,\" said the well-fed cat--twice.")
+    == ["Don’t", "said", "the", "well-fed", "cat", "twice"]
+  expect words_of("'tis the boys' 2nd café—no?") == ["tis", "the", "boys", "2nd", "café", "no"]
+  expect words_of(" ... \n\n").is_empty()
+}
+
+test "control characters never reach the terminal" {
+  expect Page.new("a\u{1b}[2Jb\r\nc\td").lines == ["a [2Jb", "c       d"]
+}
+
+test "the emptied page keeps blank lines and indentation" {
+  expect Page.new("one two\n\n  three, four\nfive").emptied([1, 3])
+    == ["    two", "", "         four", ""]
+}
+
+expect spelling("Don’t") == "don't"
+expect spelling("Cafe\u{301}") == "café"
+
+// The widths are written out here, so that the model below shares nothing with the code.
+table Sample | text: Str    | width: Int {
+  plain      | "sea"        | 3
+  joined     | "o’er"       | 4
+  accented   | "ne\u{301}e" | 3
+  wide       | "海辺"       | 4
+}
+
+type Gap = space | dash | emoji | tab | line_end
+
+test "each chosen word stands where it stood, and nothing else is left" (
+  pieces: List<(Gap, Sample, Bool)>,
+) {
+  var prose = "", expected = "", column = 0, chosen = List<Size>()
+  for index, (gap, sample, is_chosen) in pieces {
+    (text, width) = match gap {
+      :space => (" ", 1)
+      :dash => ("—", 1)
+      :emoji => ("🌊", 2)
+      :tab => ("\t", 8 - column % 8)
+      :line_end => ("\n", 0)
+    }
+
+    prose.add(text + sample.text)
+    expected.add(if gap is :line_end { "\n" } else { " ".repeat(width) })
+    expected.add(if is_chosen { sample.text } else { " ".repeat(sample.width) })
+    column = (if gap is :line_end { 0 } else { column + width }) + sample.width
+    if is_chosen { chosen.push(index) }
+  }
+
+  expect Page.new(prose).emptied(chosen) == expected.lines().map(line => Text(line.trim_end()))
+}
