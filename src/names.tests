@@ -1,0 +1,55 @@
+const prose = "The sea, the cold sea,\n\ndoesn’t sleep."
+
+fn find(name: Str, wanted: Mark = :kept, marked: [(Size, Mark)] = []) -> List<Size> {
+  page = Page.new(prose)
+  var marks = page.words.map(_ => Mark.open)
+  for (index, mark) in marked { marks[index] = mark }
+  Names.new(page).find(name, marks, wanted)
+}
+
+test "a word is found whatever its case and punctuation" {
+  expect find("COLD") == [3]
+  expect find("\"doesn't\",") == [5]
+  expect find("sleep...") == [6]
+  expect find("warm") fails :not_on_page("warm")
+}
+
+test "a repeated word needs its number" {
+  expect find("sea") fails :ambiguous("sea", [1, 4])
+  expect find("sea#2") == [4]
+  expect find(each("sea#0", "sea#3", "sea#x", "sea#99999999999999999999")) fails :not_on_page(_)
+}
+
+test "a repeated word needs no number when only one of them can be meant" {
+  expect find("sea", :kept, [(1, :struck)]) == [4]
+  expect find("sea", :open, [(1, :kept)]) == [1]
+  expect find("sea", :struck, [(1, :kept)]) fails :ambiguous(_, _)
+}
+
+test "stretches and lines" {
+  expect find("cold..sleep") == [3, 4, 5, 6]
+  expect find("@3") == [5, 6]
+  expect find("@1-2") == [0, 1, 2, 3, 4]
+  expect find("sleep..cold") fails :backwards(_)
+  expect find(each("@0", "@4", "@3-1", "@", "@1-")) fails :no_such_lines(_)
+}
+
+test "a broad stroke goes around kept words" {
+  expect find(each("@3", "doesn't..sleep"), :struck, [(5, :kept)]) == [6]
+  expect find("doesn't", :struck, [(5, :kept)]) == [5]
+}
+
+test "the name that the partner gives a word finds that word" {
+  page = Page.new(prose)
+  index = Size(each(0..7))
+  expect find(Names.new(page).of_word(index)) == [index]
+}
+
+test "the choices are shown in context" {
+  page = Page.new(prose)
+  expect Names.new(page).explain(:ambiguous("the", [0, 2])) == [
+    "\"the\" is on the page 2 times. Which one?",
+    "  The#1 on line 1: [The] sea the",
+    "  the#2 on line 1: The sea [the] cold sea",
+  ]
+}
