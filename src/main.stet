@@ -2,6 +2,7 @@
 import cli
 import io
 import ./page { Page }
+import ./session { Session }
 
 // Finds small poems hidden in a page of prose, and takes turns with you striking out the rest.
 data Options {
@@ -39,10 +40,21 @@ fn open_page(file: cli.File?, edit keyboard: io.Reader) -> Page {
   read_page(edit keyboard, ".")
 }
 
+fn print_reply(lines: [Text]) {
+  if lines.is_empty() { return }
+  Console.print("")
+  for line in lines { Console.print(line) }
+  Console.print("")
+}
+
 fn run(options: Options) {
   var keyboard = io.stdin()
   page = open_page(options.file, edit keyboard)
-  for line in page.lines { Console.print(line) }
+  var session = Session.new(page)
+  print_reply(session.greeting())
+  while not session.is_over and keyboard.read_line() is some(line) {
+    print_reply(session.answer(line.utf8_lossy()))
+  }
 }
 
 fn main() -> u8 {

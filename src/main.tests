@@ -1,5 +1,5 @@
 // These tests run the real main on a simulated machine.
-import server/scenarios { CommandResult, run_command, write_file }
+import server/scenarios { CommandResult, becomes_true, run_command, start_command, write_file }
 
 fn with_tool(scene: fn()) {
   scenarios.run(main, autostart: false, files: [("page", "The sea\n.\nsleeps.\n")], scene)
@@ -7,8 +7,8 @@ fn with_tool(scene: fn()) {
 
 test "a paste ends at a lone full stop, and a file doesn't" with scenarios {
   with_tool(() => {
-    expect not run_command("", input: "The sea\n.\nsleeps.\n").stdout.contains("The sea\n.")
-    expect run_command("page").stdout.contains("sleeps.")
+    expect run_command("", input: "The sea\n.\nsleeps.\n").stdout.contains("1 | The sea\n\n")
+    expect run_command("page").stdout.contains("1 | The sea\n2 | .\n3 | sleeps.\n")
   })
 }
 
@@ -22,5 +22,17 @@ test "a page that can't be used is refused" with scenarios {
       == CommandResult { exit_code: 1, stderr: "comb: the page isn't UTF-8 text\n" }
     expect run_command("x")
       == CommandResult { exit_code: 2, stderr: "comb: \"x\": no such file or folder\n" }
+  })
+}
+
+test "each line is answered as it's typed, and the program ends with the poem" with scenarios {
+  with_tool(() => {
+    comb = start_command("page")
+    comb.type_text("keep sea\n")
+    expect becomes_true(1s, () => comb.stdout().contains("[sea]"))
+
+    comb.type_text("done\n")
+    expect comb.wait_for_exit(1s) == 0
+    expect comb.stdout().contains("The poem:")
   })
 }
