@@ -63,6 +63,17 @@ fn words_in(line: Str, number: Size) -> List<Word> {
   words
 }
 
+// The spaces and punctuation between a word and the one before it. A line's end counts as a space.
+pub fn Page.gap_before(self, index: Size) -> Text {
+  require 0 < index < @words.size
+
+  previous = @words[index - 1]
+  word = @words[index]
+  end = previous.start + previous.text.size
+  if previous.line == word.line { return @lines[word.line][end..word.start] }
+  "{@lines[previous.line][end..]} {@lines[word.line][..word.start]}"
+}
+
 // The page with nothing left on it but the chosen words, which are given in the page's order.
 pub fn Page.emptied(self, chosen: [Size]) -> List<Text> {
   var lines = @lines.map(_ => Text()), widths = @lines.map(_ => 0)

@@ -1,0 +1,142 @@
+// Guesses each word's part of speech, from the lexicon, its ending and its neighbors.
+import unicode
+import ./grammar { Part, Sound }
+import ./lexicon { Entry }
+import ./page { Page, spelling }
+
+// A word is `doubtful` as a part of speech that it can be, but doesn't seem to be on this page.
+pub data Guess { part: Part, stem: Text, is_doubtful: Bool }
+
+// The likeliest guess comes first. A word that no pattern has a place for has none.
+pub data Tagged { guesses: List<Guess>, sound: Sound, is_known: Bool }
+
+// The broad kinds of word that neighbors can tell apart.
+type Kind = thing | quality | action | other
+
+// What's next to a word, where no punctuation comes between.
+data Neighbors { before: Part?, after: Part? }
+
+pub fn tag(page: Page) -> List<Tagged> {
+  spellings = page.words.map(word => spelling(word.text))
+  options = List.filled_by(spellings.size, index => entries_for(page, index, spellings[index]))
+  var tagged = List<Tagged>()
+  for index, entries in options {
+    before = if runs_on(page, index) { tagged[index - 1].guesses.first()?.part } else { none }
+    after = if runs_on(page, index + 1) { options[index + 1].first()?.part } else { none }
+    tagged.push(Tagged {
+      guesses: ranked(entries, Neighbors { before, after }),
+      sound: first_sound(spellings[index]),
+      is_known: not lexicon.look_up(spellings[index]).is_empty(),
+    })
+  }
+
+  tagged
+}
+
+// Whether there's a word at `index` that follows another with only spaces between.
+fn runs_on(page: Page, index: Size) -> Bool {
+  0 < index < page.words.size and page.gap_before(index).is_blank()
+}
+
+fn entries_for(page: Page, index: Size, word: Str) -> List<Entry> {
+  known = lexicon.look_up(word)
+  if not known.is_empty() or lexicon.unplaceable.has(word) { return known }
+
+  text = page.words[index].text
+  is_capitalized =
+    text.chars.first() is some(c) and unicode.is_upper(c) and text.chars.any(unicode.is_lower)
+  opens_sentence =
+    index == 0 or page.gap_before(index).chars.any(c => c is '.' | '!' | '?' | '"' | '“')
+  parts: List<Part> = if word.ends_with("'s") {
+    [if is_capitalized { :determiner(:either) } else { :adjective }]
+  } else if is_capitalized and not opens_sentence {
+    [:name]
+  } else {
+    by_ending(word)
+  }
+
+  parts.map(part => Entry { stem: word, part })
+}
+
+fn by_ending(word: Str) -> List<Part> {
+  if word.bytes.all(byte => byte.is_digit()) {
+    [:determiner(if word == "1" { :singular } else { :plural })]
+  } else if ends_in(word, "ly") {
+    [:adverb]
+  } else if ends_in(word, "ness ity ism ance ence ancy ency hood dom") {
+    [:noun(:mass)]
+  } else if ends_in(word, "tion sion ment ship ure ist") {
+    [:noun(:countable)]
+  } else if ends_in(word, "ous ful less ive able ible ical ic ish est") {
+    [:adjective]
+  } else if ends_in(word, "ing") {
+    [:verb(:gerund, :nothing), :verb(:gerund, :object), :adjective]
+  } else if ends_in(word, "ed") {
+    [:verb(:past, :object), :verb(:past, :nothing), :verb(:participle, :object), :adjective]
+  } else if ends_in(word, "s") and not ends_in(word, "ss us is") {
+    [:noun(:plural), :verb(:third, :object), :verb(:third, :nothing)]
+  } else if ends_in(word, "al ant ent ary") or word.has('-') {
+    [:adjective, :noun(:countable)]
+  } else {
+    [:noun(:countable), :adjective, :verb(:base, :object), :verb(:base, :nothing)]
+  }
+}
+
+fn ends_in(word: Str, endings: Str) -> Bool {
+  endings.words().any(ending => word.size > ending.size + 1 and word.ends_with(ending))
+}
+
+fn kind_of(part: Part) -> Kind {
+  match part {
+    :noun(_) | :name => :thing
+    :adjective => :quality
+    :verb(_, _) => :action
+    else => :other
+  }
+}
+
+// Puts first the kind of word that suits the neighbors best. Ties go to the earlier entry.
+fn ranked(entries: [Entry], neighbors: Neighbors) -> List<Guess> {
+  sorted = entries.sorted_by(entry => -suitability(kind_of(entry.part), neighbors))
+  sorted.map(entry => {
+    kind = kind_of(entry.part)
+    is_doubtful = kind != :other and kind != kind_of(sorted[0].part)
+    Guess { part: entry.part, stem: entry.stem, is_doubtful }
+  })
+}
+
+fn suitability(kind: Kind, neighbors: Neighbors) -> Int {
+  (neighbors.before.map(part => suits_after(part, kind)) else 0)
+    + (neighbors.after.map(part => suits_before(part, kind)) else 0)
+}
+
+table suits_after(before: Part, kind: Kind) -> Int {
+  :article(_) or :determiner(_) or :adjective or :of | :action => -4
+  :article(_) or :determiner(_) or :adjective or :of | :thing  => 1
+  :preposition                          | :thing               => 2
+  :subject_pronoun(_) or :verb(_, :infinitive) | :action       => 4
+  :verb(_, :participle) or :frequency or :negation | :action   => 2
+  :noun(_) or :name or :relative or :to | :action              => 1
+  :verb(_, :description) or :verb(_, :quality) | :quality      => 2
+  _                                     | _                    => 0
+}
+
+table suits_before(after: Part, kind: Kind) -> Int {
+  :noun(_) or :adjective | :quality                          => 2
+  :article(_) or :determiner(_) or :object_pronoun | :action => 2
+  :of or :verb(_, _)     | :thing                            => 2
+  _                      | _                                 => 0
+}
+
+// The sound that decides between "a" and "an".
+fn first_sound(word: Str) -> Sound {
+  if "hour honest honor honour heir 8 unin unim".words().any(start => word.starts_with(start)) {
+    return :vowel
+  }
+
+  if "uni use usu uti ura eu ewe one once".words().any(start => word.starts_with(start)) {
+    return :consonant
+  }
+
+  if unicode.nfd(word).get(0) is some(letter) and "aeiou".has(letter) { :vowel } else { :consonant }
+}

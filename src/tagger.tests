@@ -1,0 +1,36 @@
+fn best_guesses(prose: Str) -> List<Part> { tag(Page.new(prose)).map(word => word.guesses[0].part) }
+
+test "nonsense is read by its endings and its neighbors" {
+  expect best_guesses("The slithy toves will gimble in a frumious wabe") == [
+    :determiner(:either),
+    :adjective,
+    :noun(:plural),
+    :verb(:past, :infinitive),
+    :verb(:base, :object),
+    :preposition,
+    :article(:consonant),
+    :adjective,
+    :noun(:countable),
+  ]
+  expect best_guesses("It burbles uffishly")[1..] == [:verb(:third, :object), :adverb]
+}
+
+test "punctuation keeps neighbors apart" {
+  expect best_guesses("we will. Toves")[2] == :noun(:plural)
+}
+
+test "a capital makes a name, unless it opens a sentence or the word is all capitals" {
+  expect best_guesses("with Ishmael")[1] == :name
+  expect best_guesses("with Ishmael's")[1] == :determiner(:either)
+  expect best_guesses("Toves")[0] == :noun(:plural)
+  expect best_guesses("THE TOVES")[1] == :noun(:plural)
+}
+
+test "the other readings are kept, as doubtful ones" {
+  expect tag(Page.new("the toves"))[1].guesses.map(guess => guess.is_doubtful)
+    == [false, true, true]
+}
+
+expect tag(Page.new("very"))[0].guesses.is_empty()
+expect first_sound(each("owl", "hour", "élan", "unimportant")) == :vowel
+expect first_sound(each("sea", "house", "universe", "海")) == :consonant
