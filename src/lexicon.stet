@@ -1,10 +1,12 @@
 // The words that the partner knows, and the parts of speech that each can be.
-import ./grammar { Part }
+import ./grammar { Complement, Part }
+import ./inflection
+import ./vocabulary
 
 // `stem` is the same for all of a word's forms, such as "hold" for "held".
 pub data Entry { stem: Text, part: Part }
 
-const lexicon: Map<Text, List<Entry>> = index(small_words())
+const lexicon: Map<Text, List<Entry>> = index(small_words() + content_words())
 
 // The likelier entries come first. There are none for an unknown word.
 pub fn look_up(spelling: Str) -> List<Entry> { lexicon.get(spelling) else [] }
@@ -17,6 +19,34 @@ fn index(forms: [(Text, Entry)]) -> Map<Text, List<Entry>> {
 
 fn uninflected(part: Part, words: Str) -> List<(Text, Entry)> {
   words.words().map(word => (Text(word), Entry { stem: word, part }))
+}
+
+fn content_words() -> List<(Text, Entry)> {
+  plurals = vocabulary.countable_nouns.words().map(stem => {
+    (inflection.plural(stem), Entry { stem, part: :noun(:plural) })
+  })
+
+  // As in "the sleeping town".
+  verbal_adjectives = vocabulary.intransitive_verbs.words().map(stem => {
+    (inflection.with_ing(stem), Entry { stem, part: :adjective })
+  })
+
+  uninflected(:adjective, vocabulary.adjectives)
+    + uninflected(:noun(:countable), vocabulary.countable_nouns)
+    + uninflected(:noun(:mass), vocabulary.mass_nouns)
+    + plurals
+    + conjugated(:object, vocabulary.transitive_verbs)
+    + conjugated(:nothing, vocabulary.intransitive_verbs)
+    + conjugated(:quality, vocabulary.linking_verbs)
+    + conjugated(:to_infinitive, vocabulary.verbs_before_to)
+    + verbal_adjectives
+}
+
+fn conjugated(complement: Complement, stems: Str) -> List<(Text, Entry)> {
+  stems.words().list().flat_map(stem => {
+    inflection.verb_forms(stem)
+      .map(((form, text)) => (text, Entry { stem, part: :verb(form, complement) }))
+  })
 }
 
 // The closed classes, which hold a sentence together.
@@ -90,3 +120,11 @@ pub const unplaceable: Set<Text> = Set.of(
 
 expect look_up("her").map(entry => entry.part) == [:determiner(:either), :object_pronoun]
 expect look_up("zugzwang").is_empty()
+expect look_up("held").all(entry => entry.stem == "hold")
+expect look_up("leaves").map(entry => entry.stem) == ["leaf", "leave", "leave"]
+
+test "every irregular form belongs to a listed word" {
+  for entry in "{vocabulary.irregular_verbs} {vocabulary.irregular_plurals}".words() {
+    expect entry.split('/').all(form => not look_up(form).is_empty())
+  }
+}

@@ -15,6 +15,14 @@ test "nonsense is read by its endings and its neighbors" {
   expect best_guesses("It burbles uffishly")[1..] == [:verb(:third, :object), :adverb]
 }
 
+test "neighbors decide between a known word's parts of speech" {
+  expect best_guesses("the rose")[1] == :noun(:countable)
+  expect best_guesses("she rose")[1] == :verb(:past, :nothing)
+  expect best_guesses("the cold stone")[1] == :adjective
+  expect best_guesses("the cold of winter")[1] == :noun(:mass)
+  expect best_guesses("a sleeping town")[1] == :adjective
+}
+
 test "punctuation keeps neighbors apart" {
   expect best_guesses("we will. Toves")[2] == :noun(:plural)
 }
