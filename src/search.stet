@@ -1,0 +1,134 @@
+// Finds the cheapest sentence-shaped path through a page.
+//
+// It reads the page once. For each state of the grammar it remembers only the best ways of
+// getting there, so its time grows in step with the page. Costs decide which path is found, but
+// never whether one is.
+import ./grammar { Part, State }
+import ./marks { Mark }
+import ./tagger { Guess, Tagged }
+import ./taste { Taste, repeat_cost, repeat_reach, wide_gap }
+
+// One word of a path. `before` is the grammar's state when the word is read.
+pub data Pick { word: Size, part: Part, before: State }
+
+// Paths with the same place can go on in the same ways. `sentences` stops counting when the poem
+// has more than the taste asks for.
+data Place { state: State, sentences: Size }
+
+// Paths share their beginnings. `guess` is a position in the word's guesses.
+data Link { word: Size, guess: Size, before: State, previous: Frozen<Link>? }
+
+// A path so far. `missed` is how many kept words it has gone past.
+data Trail { place: Place, last: Frozen<Link>? = none, missed: Size = 0, cost: Int = 0 }
+
+// The best path of whole sentences that has no struck word, or none if there's no such path.
+// It has as many of the kept words as any path can, which may not be all of them.
+pub fn best_path(words: [Tagged], marks: [Mark], taste: Taste) -> List<Pick>? {
+  var trails: List<Trail> = [Trail { place: Place { state: :start, sentences: 1 } }]
+  for word, mark in marks {
+    if mark == :struck { continue }
+    extended = extend(arrivals(trails, word, taste), words, word, taste)
+    if mark == :kept {
+      for edit trail in trails { trail.missed += 1 }
+    }
+
+    trails = without_outdone(trails, word) + extended
+  }
+
+  finished = trails.filter(trail => trail.place.state is :whole(_))
+  best = try finished.min_by(trail => {
+    (trail.missed, trail.cost + taste.ending_cost(trail.place.sentences))
+  })
+
+  best.picks(words)
+}
+
+// Keeps the better of this trail and the one that's already at its place.
+fn enter(edit best: Map<Place, Trail>, trail: Trail) {
+  edit rival = best.get_or_insert(trail.place, trail)
+  if (trail.missed, trail.cost) < (rival.missed, rival.cost) { rival = trail }
+}
+
+// How many of the page's words lie between the end of the trail and this word.
+fn Trail.gap_to(self, word: Size) -> Int? { @last.map(link => word - link.word - 1) }
+
+// All gaps from `wide_gap` up cost the same, so among trails that ended that long ago, only
+// the best at each place can still win.
+fn without_outdone(trails: [Trail], word: Size) -> List<Trail> {
+  var distant = Map<Place, Trail>(), recent = List<Trail>()
+  for trail in trails {
+    if trail.gap_to(word) is some(gap) and gap >= wide_gap {
+      enter(edit distant, trail)
+    } else {
+      recent.push(trail)
+    }
+  }
+
+  distant.values() + recent
+}
+
+// The best way to reach this word in each place, either within a sentence or to begin a new one.
+fn arrivals(trails: [Trail], word: Size, taste: Taste) -> List<Trail> {
+  var best = Map<Place, Trail>()
+  for trail in trails {
+    gap_cost = trail.gap_to(word).map(gap => taste.gap_cost(gap, trail.place.state)) else 0
+    arrived = Trail { ..trail, cost: trail.cost + gap_cost }
+    enter(edit best, arrived)
+    if trail.place.state is :whole(_) {
+      enter(edit best, Trail { ..arrived, place: trail.place.next_sentence(:start, taste) })
+    }
+  }
+
+  best.values()
+}
+
+fn Place.next_sentence(self, state: State, taste: Taste) -> Place {
+  Place { state, sentences: min(@sentences, taste.sentences) + 1 }
+}
+
+// The best trails that end with this word, one for each place that it can lead to.
+fn extend(trails: [Trail], words: [Tagged], word: Size, taste: Taste) -> List<Trail> {
+  var best = Map<Place, Trail>()
+  for trail in trails {
+    before = trail.place.state
+    for number, guess in words[word].guesses {
+      state = before.next(guess.part, words[word].sound) else continue
+      place = if before is :whole(_) and state is :joined {
+        trail.place.next_sentence(state, taste)
+      } else {
+        Place { state, sentences: trail.place.sentences }
+      }
+
+      cost = trail.cost
+        + taste.step_cost(word, guess, before, place.sentences)
+        + if repeats(trail.last, words, guess, repeat_reach) { repeat_cost(guess.part) } else { 0 }
+      last = Frozen.of(Link { word, guess: number, before, previous: trail.last })
+      enter(edit best, Trail { place, last, missed: trail.missed, cost })
+    }
+  }
+
+  best.values()
+}
+
+// Whether one of the last `reach` words is a form of the guessed one.
+fn repeats(last: Frozen<Link>?, words: [Tagged], guess: Guess, reach: Int) -> Bool {
+  link = last else return false
+  reach > 0
+    and (words[link.word].guesses[link.guess].stem == guess.stem
+      or repeats(link.previous, words, guess, reach - 1))
+}
+
+fn Trail.picks(self, words: [Tagged]) -> List<Pick> {
+  var picks = List<Pick>(), rest = @last
+  while rest is some(link) {
+    picks.push(Pick {
+      word: link.word,
+      part: words[link.word].guesses[link.guess].part,
+      before: link.before,
+    })
+
+    rest = link.previous
+  }
+
+  picks.reversed()
+}

@@ -1,0 +1,82 @@
+// What makes one path a better poem than another. Everything is a cost, so lower is better.
+import ./grammar { Part, State }
+import ./tagger { Guess }
+
+// How far apart a poem's words stand on the page.
+pub type Spacing = close | loose | scattered
+
+// `word_costs` has an entry for each word of the page, which is negative for a word worth having.
+// `sentences` is how many the poem should have.
+pub data Taste { word_costs: List<Int>, spacing: Spacing, sentences: Size }
+
+// Gaps of this many words or more all cost the same.
+pub const wide_gap = 12
+
+// How many words back a repeat is noticed.
+pub const repeat_reach = 12
+
+const doubt_cost = 25
+const missing_sentence_cost = 30
+const extra_word_cost = 10
+
+// The cost of skipping `gap` words, with the grammar in `state`.
+pub fn Taste.gap_cost(self, gap: Int, state: State) -> Int {
+  // A noun makes the most sense with the words that it came with, whatever the spacing.
+  if gap == 0
+      and state is :phrase(phrase)
+      and (phrase.determiner is not none or phrase.adjectives > 0) {
+    return 0
+  }
+
+  spacing_cost(@spacing, min(gap, wide_gap))
+}
+
+// Even a close poem pays for taking the very next word, since copying the prose erases nothing.
+table spacing_cost(spacing: Spacing, gap: Int) -> Int {
+  :close     | 0      => 3
+  :close     | 1..=3  => 0
+  :close     | 4..=7  => 6
+  :close     | _      => 12
+  :loose     | 0..=2  => 5
+  :loose     | 3..=11 => 0
+  :loose     | _      => 6
+  :scattered | 0..=5  => 7
+  :scattered | 6..=11 => 3
+  :scattered | _      => 0
+}
+
+// The cost of reading a word as `guess`, in the poem's sentence number `sentence`.
+pub fn Taste.step_cost(self, word: Size, guess: Guess, before: State, sentence: Size) -> Int {
+  cost = @word_costs[word]
+    + pattern_cost(before, guess.part)
+    + if guess.is_doubtful { doubt_cost } else { 0 }
+
+  // A poem only grows past its sentences to reach a kept word, and never for a pretty one.
+  if sentence > @sentences { max(cost, 0) + extra_word_cost } else { cost }
+}
+
+pub fn Taste.ending_cost(self, sentences: Size) -> Int {
+  max(@sentences - sentences, 0) * missing_sentence_cost
+}
+
+// Plain statements make sense more often than ornate ones, when the words are found by chance.
+table pattern_cost(before: State, part: Part) -> Int {
+  :start            | :verb(_, _)                  => 8
+  :start or :joined | :adverb or :preposition      => 8
+  :start            | :conjunction                 => 10
+  :after_verb(_)    | :preposition                 => 6
+  _                 | :adjective                   => 4
+  _                 | :adverb or :frequency or :of => 6
+  _                 | :relative                    => 25
+  _                 | :verb(_, :description)       => 0
+  _                 | :verb(_, :infinitive)        => 4
+  _                 | :verb(_, :participle)        => 4
+  _                 | :verb(_, :object)            => 6
+  _                 | :preposition or :to          => 6
+  _                 | :subordinator                => 4
+  _                 | _                            => 1
+}
+
+pub fn repeat_cost(part: Part) -> Int {
+  if part is :determiner(_) | :article(_) { 2 } else { 30 }
+}
