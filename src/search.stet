@@ -6,7 +6,7 @@
 import ./grammar { Part, State }
 import ./marks { Mark }
 import ./tagger { Guess, Tagged }
-import ./taste { Taste, repeat_cost, repeat_reach, wide_gap }
+import ./taste { Taste, capital_cost, repeat_cost, repeat_reach, wide_gap }
 
 // One word of a path. `before` is the grammar's state when the word is read.
 pub data Pick { word: Size, part: Part, before: State }
@@ -101,6 +101,7 @@ fn extend(trails: [Trail], words: [Tagged], word: Size, taste: Taste) -> List<Tr
 
       cost = trail.cost
         + taste.step_cost(word, guess, before, place.sentences)
+        + (if words[word].is_capitalized { capital_cost(before, guess.part) } else { 0 })
         + if repeats(trail.last, words, guess, repeat_reach) { repeat_cost(guess.part) } else { 0 }
       last = Frozen.of(Link { word, guess: number, before, previous: trail.last })
       enter(edit best, Trail { place, last, missed: trail.missed, cost })

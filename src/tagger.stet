@@ -8,7 +8,7 @@ import ./page { Page, spelling }
 pub data Guess { part: Part, stem: Text, is_doubtful: Bool }
 
 // The likeliest guess comes first. A word that no pattern has a place for has none.
-pub data Tagged { guesses: List<Guess>, sound: Sound, is_known: Bool }
+pub data Tagged { guesses: List<Guess>, sound: Sound, is_known: Bool, is_capitalized: Bool }
 
 // The broad kinds of word that neighbors can tell apart.
 type Kind = thing | quality | action | other
@@ -27,6 +27,7 @@ pub fn tag(page: Page) -> List<Tagged> {
       guesses: ranked(entries, Neighbors { before, after }),
       sound: first_sound(spellings[index]),
       is_known: not lexicon.look_up(spellings[index]).is_empty(),
+      is_capitalized: is_capitalized(page.words[index].text),
     })
   }
 
@@ -43,19 +44,21 @@ fn entries_for(page: Page, index: Size, word: Str) -> List<Entry> {
   if not known.is_empty() or lexicon.unplaceable.has(word) { return known }
 
   text = page.words[index].text
-  is_capitalized =
-    text.chars.first() is some(c) and unicode.is_upper(c) and text.chars.any(unicode.is_lower)
   opens_sentence =
     index == 0 or page.gap_before(index).chars.any(c => c is '.' | '!' | '?' | '"' | '“')
   parts: List<Part> = if word.ends_with("'s") {
-    [if is_capitalized { :determiner(:either) } else { :adjective }]
-  } else if is_capitalized and not opens_sentence {
+    [if is_capitalized(text) { :determiner(:either) } else { :adjective }]
+  } else if is_capitalized(text) and not opens_sentence {
     [:name]
   } else {
     by_ending(word)
   }
 
   parts.map(part => Entry { stem: word, part })
+}
+
+fn is_capitalized(text: Str) -> Bool {
+  text.chars.first() is some(c) and unicode.is_upper(c) and text.chars.any(unicode.is_lower)
 }
 
 fn by_ending(word: Str) -> List<Part> {

@@ -1,5 +1,5 @@
 // What makes one path a better poem than another. Everything is a cost, so lower is better.
-import ./grammar { Part, State }
+import ./grammar { Part, Phrase, State }
 import ./tagger { Guess }
 
 // How far apart a poem's words stand on the page.
@@ -16,7 +16,7 @@ pub const wide_gap = 12
 pub const repeat_reach = 12
 
 const doubt_cost = 25
-const missing_sentence_cost = 30
+const missing_sentence_cost = 22
 const extra_word_cost = 10
 
 // The cost of skipping `gap` words, with the grammar in `state`.
@@ -33,16 +33,17 @@ pub fn Taste.gap_cost(self, gap: Int, state: State) -> Int {
 
 // Even a close poem pays for taking the very next word, since copying the prose erases nothing.
 table spacing_cost(spacing: Spacing, gap: Int) -> Int {
-  :close     | 0      => 3
+  :close     | 0      => 2
   :close     | 1..=3  => 0
-  :close     | 4..=7  => 6
-  :close     | _      => 12
-  :loose     | 0..=2  => 5
-  :loose     | 3..=11 => 0
-  :loose     | _      => 6
-  :scattered | 0..=5  => 7
-  :scattered | 6..=11 => 3
-  :scattered | _      => 0
+  :close     | 4..=7  => 9
+  :close     | _      => 20
+  :loose     | 0..=2  => 4
+  :loose     | 3..=8  => 0
+  :loose     | 9..=11 => 5
+  :loose     | _      => 14
+  :scattered | 0..=5  => 8
+  :scattered | 6..=11 => 4
+  :scattered | _      => 1
 }
 
 // The cost of reading a word as `guess`, in the poem's sentence number `sentence`.
@@ -61,22 +62,29 @@ pub fn Taste.ending_cost(self, sentences: Size) -> Int {
 
 // Plain statements make sense more often than ornate ones, when the words are found by chance.
 table pattern_cost(before: State, part: Part) -> Int {
-  :start            | :verb(_, _)                  => 8
-  :start or :joined | :adverb or :preposition      => 8
-  :start            | :conjunction                 => 10
-  :after_verb(_)    | :preposition                 => 6
-  _                 | :adjective                   => 4
-  _                 | :adverb or :frequency or :of => 6
-  _                 | :relative                    => 25
-  _                 | :verb(_, :description)       => 0
-  _                 | :verb(_, :infinitive)        => 4
-  _                 | :verb(_, :participle)        => 4
-  _                 | :verb(_, :object)            => 6
-  _                 | :preposition or :to          => 6
-  _                 | :subordinator                => 4
-  _                 | _                            => 1
+  :start                                | :verb(_, _)                   => 16
+  :start or :joined                     | :adverb or :preposition       => 10
+  :start                                | :conjunction                  => 10
+  :phrase(Phrase { adjectives: 1, .. }) | :adjective                    => 20
+  :phrase(_)                            | :adjective                    => 8
+  _                                     | :adverb or :frequency or :of  => 7
+  _                                     | :relative                     => 25
+  _                                     | :negation                     => 4
+  _                                     | :verb(_, :infinitive)         => 4
+  _                                     | :verb(_, :participle)         => 4
+  _                                     | :verb(_, :object)             => 6
+  _                                     | :preposition or :to           => 7
+  _                                     | :article(_) or :determiner(_) => -4
+  _                                     | :subject_pronoun(_)           => -5
+  _                                     | :subordinator                 => 4
+  _                                     | _                             => 1
+}
+
+// "The" looks wrong in the middle of a sentence.
+pub fn capital_cost(before: State, part: Part) -> Int {
+  if before is :start or part is :name | :subject_pronoun(:first) { 0 } else { 8 }
 }
 
 pub fn repeat_cost(part: Part) -> Int {
-  if part is :determiner(_) | :article(_) { 2 } else { 30 }
+  if part is :determiner(_) | :article(_) { 3 } else { 30 }
 }

@@ -2,6 +2,9 @@
 import unicode
 import ./marks { Mark }
 import ./page { Page }
+import ./suggestions { Offer }
+
+const longest_rule = 72
 
 // The page in play, with numbered lines. Kept words are in brackets, and struck ones are dots.
 pub fn marked_page(page: Page, marks: [Mark]) -> List<Text> {
@@ -29,11 +32,23 @@ pub fn marked_page(page: Page, marks: [Mark]) -> List<Text> {
 pub fn alone_and_in_place(page: Page, lines: [List<Size>]) -> List<Text> {
   width = page.lines.map(line => unicode.display_width(line)).max() else 0
   rule = "-".repeat(min(width, longest_rule))
-  alone = lines.map(line => "    {words_of(page, line)}")
+  alone = lines.map(line => Text("    {words_of(page, line)}".trim_end()))
   [Text()] + alone + [Text(), rule] + page.emptied(lines.flatten()) + [rule]
 }
 
-const longest_rule = 72
+pub fn offers(page: Page, offered: [Offer]) -> List<Text> {
+  List.filled_by(offered.size, at => {
+    offer = offered[at]
+    label = "{offer.mood?.name else "plain"}, {offer.spacing.name}"
+    "  {at + 1}. {label.pad_end(21)}{on_one_line(page, offer.lines())}"
+  })
+}
+
+// A slash stands for the end of a line, and two for the end of a stanza.
+fn on_one_line(page: Page, lines: [List<Size>]) -> Text {
+  stanzas = lines.split_where(line => line.is_empty())
+  stanzas.map(stanza => stanza.map(line => words_of(page, line)).join(" / ")).join(" // ")
+}
 
 fn words_of(page: Page, line: [Size]) -> Text {
   line.map(index => page.words[index].text).join(" ")
