@@ -1,14 +1,20 @@
 // The conversation: each line that the writer types gets some lines in reply.
 import unicode
+import ./board { Board }
 import ./marks { Mark, words_marked }
 import ./names { Names, quoted }
 import ./page { Page }
+import ./suggestions { Reading }
 import ./view
 
 table Command | usage: Str       | purpose: Str {
   keep        | "keep WORD..."   | "keep words for the poem"
   strike      | "strike WORD..." | "strike words out"
   free        | "free WORD..."   | "make kept or struck words undecided again"
+  undo        | "undo"           | "take back your last move"
+  more        | "more"           | "ask for other poems"
+  show        | "show N"         | "see poem N on the emptied page"
+  choose      | "choose N"       | "finish with poem N"
   page        | "page"           | "see the page as it stands"
   text        | "text"           | "see the page as it was"
   done        | "done"           | "finish with just the kept words"
@@ -21,14 +27,24 @@ const naming_help: List<Text> = [
   "It can also be a stretch, as in cold..rain, or whole lines, as in @3 or @3-5.",
 ]
 
-pub type Session { page: read Page, names: Names, marks: List<Mark>, pub readonly is_over: Bool }
+// `earlier` has the board as it was before each of the writer's moves.
+pub type Session {
+  page: read Page,
+  names: Names,
+  reading: Reading,
+  board: Board,
+  earlier: List<Board> = [],
+  pub readonly is_over: Bool = false,
+}
 
 pub fn Session.new(page: Page) -> Session {
-  Session { page, names: Names.new(page), marks: page.words.map(_ => Mark.open), is_over: false }
+  reading = Reading.new(page)
+  board = Board.new(reading, page.words.map(_ => Mark.open))
+  Session { page, names: Names.new(page), reading, board }
 }
 
 pub fn Session.greeting(self) -> List<Text> {
-  @marked_page() + ["", "Begin with a few words that you like: keep WORD... (or type help)."]
+  @position() + ["", "Begin with a few words that you like: keep WORD... (or type help)."]
 }
 
 pub fn Session.answer(edit self, line: Str) -> List<Text> {
@@ -45,8 +61,12 @@ pub fn Session.answer(edit self, line: Str) -> List<Text> {
     :keep => @mark(operands, :kept)
     :strike => @mark(operands, :struck)
     :free => @mark(operands, :open)
-    :page => @marked_page()
-    :text => view.marked_page(@page, @marks.map(_ => Mark.open))
+    :undo => @undo()
+    :more => @look_again()
+    :show => view.alone_and_in_place(@page, @offered_poem(operands) else return @no_such_offer())
+    :choose => @finish(@offered_poem(operands) else return @no_such_offer())
+    :page => @position()
+    :text => view.marked_page(@page, @board.marks.map(_ => Mark.open))
     :done => @finish_with_kept_words()
     :help => Command.all.map(each => "  {each.usage.pad_end(16)}{each.purpose}") + naming_help
     :quit => {
@@ -56,21 +76,47 @@ pub fn Session.answer(edit self, line: Str) -> List<Text> {
   }
 }
 
-fn Session.marked_page(self) -> List<Text> { view.marked_page(@page, @marks) }
+fn Session.position(self) -> List<Text> {
+  view.marked_page(@page, @board.marks) + [Text()] + @advice()
+}
+
+fn Session.advice(self) -> List<Text> {
+  if @board.offers.is_empty() { return ["No sentence fits."] }
+  ["I can see:"] + view.offers(@page, @board.offers)
+}
 
 // If any of the names is unclear, no word is marked.
 fn Session.mark(edit self, names: [Str], mark: Mark) -> List<Text> {
-  words = names.flat_map(name => @names.find(name, @marks, mark)) catch problem {
+  words = names.flat_map(name => @names.find(name, @board.marks, mark)) catch problem {
     return @names.explain(problem)
   }
 
-  if words.all(index => @marks[index] == mark) { return ["That changes nothing."] }
-  for index in words { @marks[index] = mark }
-  @marked_page()
+  if words.all(index => @board.marks[index] == mark) { return ["That changes nothing."] }
+  @earlier.push(@board)
+  @board.mark(@reading, words, mark)
+  @position()
 }
 
+fn Session.undo(edit self) -> List<Text> {
+  @board = @earlier.pop() else return ["There's no move to take back."]
+  @position()
+}
+
+fn Session.look_again(edit self) -> List<Text> {
+  @board.reconsider(@reading)
+  @advice()
+}
+
+fn Session.offered_poem(self, operands: [Str]) -> List<List<Size>>? {
+  [digits] = operands else return none
+  number = try digits.to_int()
+  if 1 <= number <= @board.offers.size { @board.offers[number - 1].lines() } else { none }
+}
+
+fn Session.no_such_offer(self) -> List<Text> { ["No poem has that number."] + @advice() }
+
 fn Session.finish_with_kept_words(edit self) -> List<Text> {
-  kept = words_marked(@marks, :kept)
+  kept = words_marked(@board.marks, :kept)
   if kept.is_empty() {
     return ["No word is kept yet. To leave without a poem, type quit."]
   }

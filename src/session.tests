@@ -10,13 +10,13 @@ fn reply_to(lines: [Str]) -> Text {
 
 test "the page shows what's kept and what's struck" {
   expect reply_to(["keep sea moon", "strike cold far..off", "free moon", "page"])
-    == "1 | The ···· [sea], ··· ···,\n2 | remembers the moon."
+    .starts_with("1 | The ···· [sea], ··· ···,\n2 | remembers the moon.\n\nI can see:\n  1. ")
   expect reply_to(["strike @1", "text"]) == "1 | The cold sea, far off,\n2 | remembers the moon."
 }
 
 test "a move with an unclear name marks nothing" {
   expect reply_to(["keep sea sun"]) == "I can't find \"sun\" on the page."
-  expect reply_to(["keep sea the", "page"]) == reply_to(["text"])
+  expect reply_to(["keep sea the", "page"]) == reply_to(["page"])
 }
 
 test "the poem is printed alone and in place" {
@@ -40,4 +40,41 @@ test "a line that can't be acted on gets a hint" {
   expect reply_to(["free sea"]) == "That changes nothing."
   expect reply_to(["done"]).starts_with("No word is kept yet.")
   expect reply_to(["\u{1b}x"]) == "I don't know the command \"\u{fffd}x\". Type help for the list."
+}
+
+test "an offer can be seen in place, and chosen" {
+  poem = """
+
+        The sea remembers the moon
+
+    ----------------------
+    The      sea
+    remembers the moon
+    ----------------------
+    """
+  move = "keep the#1 sea remembers..moon"
+  expect reply_to(["strike cold far off", move, "show 1"]) == poem
+  expect reply_to(["strike cold far off", move, "choose 1"]) == "The poem:\n{poem}"
+}
+
+test "only a poem that's on offer can be chosen" {
+  number = each("0", "4", "x", "1 2", "-9223372036854775808")
+  expect reply_to(["choose {number}"]).starts_with("No poem has that number.")
+}
+
+test "undo goes back one move at a time" {
+  expect reply_to(["keep sea", "strike moon", "undo"]) == reply_to(["keep sea", "page"])
+  expect reply_to(["keep sea", "strike moon", "undo", "undo"]) == reply_to(["page"])
+  expect reply_to(["keep sun", "undo"]) == "There's no move to take back."
+}
+
+const harbour: Str = embed "../pages/harbour.txt"
+
+test "asking for more finds other poems, and leaves the marks alone" {
+  page = Page.new(harbour)
+  var session = Session.new(page)
+  _ = session.answer("keep salt")
+  before = session.board
+  _ = session.answer("more")
+  expect session.board.marks == before.marks and session.board.offers != before.offers
 }

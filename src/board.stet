@@ -1,0 +1,23 @@
+// The state of play: the marks, and the poems on offer for just those marks.
+import ./marks { Mark, honors }
+import ./suggestions { Offer, Reading }
+
+pub type Board { pub readonly marks: List<Mark>, pub readonly offers: List<Offer>, seed: Int }
+  // No offer is ever left over from earlier marks.
+  claim every offer in @offers { honors(offer.words, @marks) }
+
+pub fn Board.new(reading: Reading, take marks: List<Mark>, seed: Int = 0) -> Board {
+  offers = reading.suggest(marks, seed)
+  Board { marks, offers, seed }
+}
+
+// Takes a fresh look for poems.
+pub fn Board.reconsider(edit self, reading: Reading) {
+  @seed += 1
+  @offers = reading.suggest(@marks, @seed)
+}
+
+pub fn Board.mark(edit self, reading: Reading, words: [Size], mark: Mark) {
+  for word in words { @marks[word] = mark }
+  @offers = reading.suggest(@marks, @seed)
+}
