@@ -46,6 +46,19 @@ pub type Part =
   | subordinator  // A conjunction that needs a clause before it, such as "until".
   | relative
 
+pub fn Part.description(self) -> Str {
+  match self {
+    :article(_) | :determiner(_) => "a word that needs a noun"
+    :adjective => "an adjective"
+    :noun(_) | :name => "a noun"
+    :subject_pronoun(_) | :object_pronoun | :relative => "a pronoun"
+    :verb(_, _) | :contraction(_) => "a verb"
+    :adverb | :frequency | :negation => "an adverb"
+    :preposition | :of | :to => "a preposition"
+    :conjunction | :subordinator => "a conjunction"
+  }
+}
+
 // What a noun phrase is for. `source` is the phrase after "of".
 pub type Role = setting | subject | subject_source(Person) | object | place | source
 

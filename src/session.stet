@@ -3,6 +3,7 @@ import unicode
 import ./board { Board }
 import ./marks { Mark, words_marked }
 import ./names { Names, quoted }
+import ./obstacles { Obstacle }
 import ./page { Page }
 import ./suggestions { Reading }
 import ./view
@@ -81,9 +82,41 @@ fn Session.position(self) -> List<Text> {
 }
 
 fn Session.advice(self) -> List<Text> {
-  if @board.offers.is_empty() { return ["No sentence fits."] }
+  if @board.offers.is_empty() {
+    return @explain(obstacles.find(@reading.words, @board.marks))
+  }
+
   ["I can see:"] + view.offers(@page, @board.offers)
 }
+
+fn Session.explain(self, obstacle: Obstacle) -> List<Text> {
+  var lines = List<Text>()
+  if not obstacle.has_sentence {
+    lines.push("I can't make any sentence from the words that are left.")
+  }
+
+  for word in obstacle.in_the_way {
+    reading = if @reading.words[word].guesses.first() is some(guess) {
+      "I read it as {guess.part.description()}, and no sentence has room for it there."
+    } else {
+      "None of my sentence patterns uses that word."
+    }
+
+    lines.push("{quoted(@names.of_word(word))} is in the way. {reading}")
+  }
+
+  if obstacle.has_sentence {
+    lines.push("To go on, try: free {@listed(obstacle.in_the_way)}")
+  }
+
+  if not obstacle.rescuers.is_empty() {
+    lines.push("To bring back what's missing, try: free {@listed(obstacle.rescuers)}")
+  }
+
+  lines
+}
+
+fn Session.listed(self, words: [Size]) -> Text { words.map(word => @names.of_word(word)).join(" ") }
 
 // If any of the names is unclear, no word is marked.
 fn Session.mark(edit self, names: [Str], mark: Mark) -> List<Text> {

@@ -68,6 +68,19 @@ test "undo goes back one move at a time" {
   expect reply_to(["keep sun", "undo"]) == "There's no move to take back."
 }
 
+test "the partner says which kept word is in the way, and what to do about it" {
+  expect reply_to(["strike moon", "keep sea the#2"]).ends_with("""
+    "the#2" is in the way. I read it as a word that needs a noun, and no sentence has room for it there.
+    To go on, try: free the#2
+    To bring back what's missing, try: free moon
+    """)
+}
+
+test "the partner says when there's no sentence left" {
+  expect reply_to(["strike @1-2"])
+    .contains("I can't make any sentence from the words that are left.")
+}
+
 const harbour: Str = embed "../pages/harbour.txt"
 
 test "asking for more finds other poems, and leaves the marks alone" {

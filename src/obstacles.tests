@@ -1,0 +1,65 @@
+import ./page { Page }
+import ./suggestions { Reading }
+
+fn obstacle(prose: Str, marks: [Mark]) -> Obstacle {
+  find(Reading.new(Page.new(prose)).words, marks)
+}
+
+test "the word to blame needn't be the last one kept" {
+  expect obstacle("of rain falls", [:kept, :kept, :kept]).in_the_way == [0]
+  expect obstacle("rain the falls softly", [:kept, :kept, :kept, :kept]).in_the_way == [1]
+}
+
+test "two words can be in the way at once" {
+  expect obstacle("very rain falls the", [Mark.kept; 4]).in_the_way == [0, 3]
+}
+
+test "a struck word can be what's missing" {
+  expect obstacle("we hold the owl", [:kept, :kept, :struck, :kept])
+    == Obstacle { in_the_way: [0, 1, 3], has_sentence: false, rescuers: [2] }
+}
+
+type Sample =
+  | the
+  | a
+  | old
+  | sea
+  | rain
+  | dreams
+  | we
+  | her
+  | holds
+  | fell
+  | was
+  | under
+  | of
+  | very
+
+type Small = List<(Sample, Mark)> where it.size <= 10
+
+test "whenever nothing is offered, following the partner's advice brings an offer" (small: Small) {
+  reading = Reading.new(Page.new(small.map(((sample, _)) => sample.name).join(" ")))
+  marks = small.map(((_, mark)) => mark)
+  if not reading.suggest(marks, 0).is_empty() { return }
+
+  found = find(reading.words, marks)
+  if found.has_sentence {
+    expect not found.in_the_way.is_empty()
+    expect has_offer(reading, marks, found.in_the_way, :open)
+    expect has_offer(reading, marks, found.in_the_way, :struck)
+    expect not has_offer(reading, marks, found.in_the_way[1..], :open)
+  } else {
+    expect not has_offer(reading, marks, words_marked(marks, :kept), :open)
+  }
+
+  if found.rescuers.is_empty() {
+    expect not has_offer(reading, marks, words_marked(marks, :struck), :open)
+  } else {
+    expect has_offer(reading, marks, found.rescuers, :open)
+  }
+}
+
+fn has_offer(reading: Reading, take marks: List<Mark>, words: [Size], mark: Mark) -> Bool {
+  for word in words { marks[word] = mark }
+  not reading.suggest(marks, 0).is_empty()
+}
