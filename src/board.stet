@@ -19,5 +19,5 @@ pub fn Board.reconsider(edit self, reading: Reading) {
 
 pub fn Board.mark(edit self, reading: Reading, words: [Size], mark: Mark) {
   for word in words { @marks[word] = mark }
-  @offers = reading.suggest(@marks, @seed)
+  @offers = reading.suggest(@marks, @seed, @offers)
 }

@@ -35,32 +35,43 @@ const whim = 7
 const reuse_cost = 12
 const long_subject = 3
 
-// One poem for each spacing, or fewer if the marks leave little choice. There are none if no
-// pattern fits. The same `seed` gives the same poems.
-pub fn Reading.suggest(self, marks: [Mark], seed: Int) -> List<Offer> {
+// Up to one poem for each spacing, and none if no pattern fits. Any `earlier` offers that still
+// suit the marks stay, so that a poem doesn't slip away from a writer who's working toward it.
+// The same `seed` gives the same poems.
+pub fn Reading.suggest(self, marks: [Mark], seed: Int, earlier: [Offer] = []) -> List<Offer> {
   claim every offer in result { honors(offer.words, marks) }
+  claim every offer in earlier {
+    if honors(offer.words, marks) { result.has(offer) }
+  }
 
-  var rng = random.new(seed), offers = List<Offer>()
-  var biases = marks.map(_ => rng.below(whim) - whim / 2)
+  var offers = earlier.filter(offer => is_honored(offer.words, marks))
   for spacing in Spacing.all {
-    unused = Mood.all.filter(mood => offers.all(offer => offer.mood != mood))
-    drafts = unused.filter_map(mood => @draft(marks, biases, mood, spacing))
-    best = drafts.filter(draft => offers.all(offer => offer.words != draft.words)).max_by(draft => {
-      (unused.any(mood => draft.mood == mood), draft.spacing == spacing, @mood_strength(draft))
-    }) else continue
+    if offers.size >= Spacing.all.size or offers.any(offer => offer.spacing == spacing) { continue }
+    offer = @unlike(offers, marks, spacing, seed) else continue
 
     // The search gets as near as it can, and this decides whether that's near enough.
-    if not is_honored(best.words, marks) { break }
-    for word in best.words {
-      if @words[word].guesses[0].part is not :determiner(_) | :article(_) {
-        biases[word] += reuse_cost
-      }
-    }
-
-    offers.push(best)
+    if not is_honored(offer.words, marks) { break }
+    offers.push(offer)
   }
 
   offers
+}
+
+// A poem that aims for this spacing, with a mood and words that the other offers don't have.
+fn Reading.unlike(self, others: [Offer], marks: [Mark], spacing: Spacing, seed: Int) -> Offer? {
+  var rng = random.new(seed)
+  var biases = marks.map(_ => rng.below(whim) - whim / 2)
+  for word in others.flat_map(other => other.words) {
+    if @words[word].guesses[0].part is not :determiner(_) | :article(_) {
+      biases[word] += reuse_cost
+    }
+  }
+
+  unused = Mood.all.filter(mood => others.all(other => other.mood != mood))
+  drafts = unused.filter_map(mood => @draft(marks, biases, mood, spacing))
+  drafts.filter(draft => others.all(other => other.words != draft.words)).max_by(draft => {
+    (unused.any(mood => draft.mood == mood), draft.spacing == spacing, @mood_strength(draft))
+  })
 }
 
 fn Reading.draft(self, marks: [Mark], biases: [Int], mood: Mood, spacing: Spacing) -> Offer? {

@@ -45,6 +45,17 @@ test "a word kept near the start and one near the end are both in every offer" {
   }
 }
 
+test "an offer stays while it suits the marks, and the others are replaced" {
+  reading = Reading.new(Page.new(harbour))
+  var marks = reading.words.map(_ => Mark.open)
+  earlier = reading.suggest(marks, 0)
+  for word in earlier[1].words { marks[word] = :kept }
+
+  offers = reading.suggest(marks, 0, earlier)
+  expect offers.size > 1 and offers[0] == earlier[1]
+  expect not offers.has(earlier[0]) and not offers.has(earlier[2])
+}
+
 expect spacing_of([4]) == :close
 expect spacing_of([0, 1, 2, 3, 4, 5, 900]) == :close
 expect spacing_of([0, 5, 10]) == :loose
