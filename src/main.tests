@@ -27,7 +27,8 @@ test "a page that can't be used is refused" with scenarios {
 
 test "each line is answered as it's typed, and the program ends with the poem" with scenarios {
   with_tool(() => {
-    comb = start_command("page")
+    write_file("longer", "The cold sea, far off, remembers the moon.")
+    comb = start_command("longer")
     comb.type_text("keep sea\n")
     expect becomes_true(1s, () => comb.stdout().contains("[sea]"))
 

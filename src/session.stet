@@ -5,14 +5,16 @@ import ./marks { Mark, words_marked }
 import ./names { Names, quoted }
 import ./obstacles { Obstacle }
 import ./page { Page }
+import ./partner { Move, Plan }
 import ./suggestions { Reading }
 import ./view
 
 table Command | usage: Str       | purpose: Str {
   keep        | "keep WORD..."   | "keep words for the poem"
   strike      | "strike WORD..." | "strike words out"
-  free        | "free WORD..."   | "make kept or struck words undecided again"
-  undo        | "undo"           | "take back your last move"
+  free        | "free WORD..."   | "make kept or struck words undecided again, without using a turn"
+  pass        | "pass"           | "let me take a turn"
+  undo        | "undo"           | "take back your last move, and my reply"
   more        | "more"           | "ask for other poems"
   show        | "show N"         | "see poem N on the emptied page"
   choose      | "choose N"       | "finish with poem N"
@@ -27,6 +29,8 @@ const naming_help: List<Text> = [
   "A WORD is spelled as on the page, and sea#2 is the second \"sea\".",
   "It can also be a stretch, as in cold..rain, or whole lines, as in @3 or @3-5.",
 ]
+
+const reminder: List<Text> = ["", "Your turn: keep, strike, pass, more, show N or choose N."]
 
 // `earlier` has the board as it was before each of the writer's moves.
 pub type Session {
@@ -62,6 +66,7 @@ pub fn Session.answer(edit self, line: Str) -> List<Text> {
     :keep => @mark(operands, :kept)
     :strike => @mark(operands, :struck)
     :free => @mark(operands, :open)
+    :pass => @pass()
     :undo => @undo()
     :more => @look_again()
     :show => view.alone_and_in_place(@page, @offered_poem(operands) else return @no_such_offer())
@@ -127,7 +132,39 @@ fn Session.mark(edit self, names: [Str], mark: Mark) -> List<Text> {
   if words.all(index => @board.marks[index] == mark) { return ["That changes nothing."] }
   @earlier.push(@board)
   @board.mark(@reading, words, mark)
-  @position()
+  match mark {
+    :kept => @let_partner_move(:strike)
+    :struck => @let_partner_move(:keep)
+    :open => @position()
+  }
+}
+
+fn Session.pass(edit self) -> List<Text> {
+  if @board.offers.is_empty() { return @advice() }
+  @earlier.push(@board)
+  @let_partner_move(:both)
+}
+
+fn Session.let_partner_move(edit self, plan: Plan) -> List<Text> {
+  report = @describe(partner.take_turn(edit @board, @reading, plan))
+  if @board.offers.first() is some(only) and not @board.marks.has(:open) {
+    return report + @finish(only.lines())
+  }
+
+  report + @position() + if @board.offers.is_empty() { [] } else { reminder }
+}
+
+fn Session.describe(self, move: Move) -> List<Text> {
+  var sentences = List<Text>()
+  if not move.kept.is_empty() {
+    sentences.push("I keep {quoted(view.words_of(@page, move.kept))}.")
+  }
+
+  if not move.struck.is_empty() {
+    sentences.push("I strike {move.struck.size.with_noun("word")}.")
+  }
+
+  if sentences.is_empty() { [] } else { [sentences.join(" "), ""] }
 }
 
 fn Session.undo(edit self) -> List<Text> {

@@ -9,8 +9,9 @@ fn reply_to(lines: [Str]) -> Text {
 }
 
 test "the page shows what's kept and what's struck" {
-  expect reply_to(["keep sea moon", "strike cold far..off", "free moon", "page"])
-    .starts_with("1 | The ···· [sea], ··· ···,\n2 | remembers the moon.\n\nI can see:\n  1. ")
+  // The partner has no turn while a word is in the way, so these marks are all the writer's.
+  expect reply_to(["keep the#1 far moon", "strike cold off..the#2", "free moon", "page"])
+    .starts_with("1 | [The] ···· sea, [far] ···,\n2 | ········· ··· moon.\n\n")
   expect reply_to(["strike @1", "text"]) == "1 | The cold sea, far off,\n2 | remembers the moon."
 }
 
@@ -90,4 +91,18 @@ test "asking for more finds other poems, and leaves the marks alone" {
   before = session.board
   _ = session.answer("more")
   expect session.board.marks == before.marks and session.board.offers != before.offers
+}
+
+test "the partner strikes after a keep, keeps after a strike, and does both after a pass" {
+  (line, keeps, strikes) =
+    each(("keep salt", false, true), ("strike salt", true, false), ("pass", true, true))
+  page = Page.new(harbour)
+  var session = Session.new(page)
+  report = session.answer(line)[0]
+  expect report.contains("I keep") == keeps and report.contains("I strike") == strikes
+}
+
+test "the game ends with the poem when every word is decided" {
+  expect reply_to(["keep @1-2"]).contains("is in the way")
+  expect reply_to(["keep @1-2", "strike far off"]).starts_with("The poem:\n\n    The cold sea\n")
 }

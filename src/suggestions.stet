@@ -23,7 +23,7 @@ pub fn Offer.lines(self) -> List<List<Size>> {
 }
 
 // The page as the partner reads it.
-pub type Reading { pub readonly words: List<Tagged>, feels: List<Feel> }
+pub type Reading { pub readonly words: List<Tagged>, pub readonly feels: List<Feel> }
 
 pub fn Reading.new(page: Page) -> Reading {
   words = tagger.tag(page)

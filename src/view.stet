@@ -50,6 +50,6 @@ fn on_one_line(page: Page, lines: [List<Size>]) -> Text {
   stanzas.map(stanza => stanza.map(line => words_of(page, line)).join(" / ")).join(" // ")
 }
 
-fn words_of(page: Page, line: [Size]) -> Text {
+pub fn words_of(page: Page, line: [Size]) -> Text {
   line.map(index => page.words[index].text).join(" ")
 }
