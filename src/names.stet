@@ -4,7 +4,6 @@ import unicode
 import ./marks { Mark }
 import ./page { Page, spelling }
 
-const most_choices_listed = 8
 const context_words = 2
 
 pub type Names { page: read Page, by_spelling: Map<Text, List<Size>> }
@@ -71,14 +70,12 @@ fn Names.find_word(self, name: Str, marks: [Mark], wanted: Mark) -> Size {
     fail NameError.not_on_page(name)
   }
 
-  if twins is [only] { return only }
-
   // The writer means a word that they can still see, or when freeing one, a word that's marked.
   unlikely: Mark = if wanted == :open { :open } else { :struck }
-  [likely] =
-    twins.filter(index => marks[index] != unlikely) else fail NameError.ambiguous(name, twins)
-
-  likely
+  likely = twins.filter(index => marks[index] != unlikely)
+  choices = if likely.is_empty() { twins } else { likely }
+  [only] = choices else fail NameError.ambiguous(name, choices)
+  only
 }
 
 pub fn Names.explain(self, problem: NameError) -> List<Text> {
@@ -86,14 +83,9 @@ pub fn Names.explain(self, problem: NameError) -> List<Text> {
     :not_on_page(name) => ["I can't find {quoted(name)} on the page."]
     :no_such_lines(name) => ["{quoted(name)} isn't within lines 1 to {@page.lines.size}."]
     :backwards(name) => ["{quoted(name)} runs backwards. Name the earlier word first."]
-    :ambiguous(name, twins) => {
-      var lines: List<Text> = ["{quoted(name)} is on the page {twins.size} times. Which one?"]
-      lines.append(twins.first_items(most_choices_listed).map(index => @in_context(index)))
-      if twins.size > most_choices_listed {
-        lines.push("  and so on, up to {@of_word(twins[twins.size - 1])}")
-      }
-
-      lines
+    :ambiguous(name, choices) => {
+      question: List<Text> = ["{quoted(name)} could be any of these. Which one?"]
+      question + choices.map(index => @in_context(index))
     }
   }
 }

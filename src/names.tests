@@ -26,6 +26,13 @@ test "a repeated word needs no number when only one of them can be meant" {
   expect find("sea", :struck, [(1, :kept)]) fails :ambiguous(_, _)
 }
 
+test "the choices leave out struck words, unless all are struck" {
+  page = Page.new("sea sea sea")
+  names = Names.new(page)
+  expect names.find("sea", [:struck, :open, :kept], :kept) fails :ambiguous(_, [1, 2])
+  expect names.find("sea", [Mark.struck; 3], :kept) fails :ambiguous(_, [0, 1, 2])
+}
+
 test "stretches and lines" {
   expect find("cold..sleep") == [3, 4, 5, 6]
   expect find("@3") == [5, 6]
@@ -48,7 +55,7 @@ test "the name that the partner gives a word finds that word" {
 test "the choices are shown in context" {
   page = Page.new(prose)
   expect Names.new(page).explain(:ambiguous("the", [0, 2])) == [
-    "\"the\" is on the page 2 times. Which one?",
+    "\"the\" could be any of these. Which one?",
     "  The#1 on line 1: [The] sea the",
     "  the#2 on line 1: The sea [the] cold sea",
   ]
