@@ -4,6 +4,11 @@ pub type Mark = open | kept | struck
 
 // The positions of the words that have this mark, in the page's order.
 pub fn words_marked(marks: [Mark], mark: Mark) -> List<Size> {
+  claim every word in result { word < marks.size and marks[word] == mark }
+  claim every word in 0..marks.size {
+    if marks[word] == mark { result.has(word) }
+  }
+
   var found = List<Size>()
   for index, each in marks {
     if each == mark { found.push(index) }
