@@ -18,6 +18,15 @@ pub fn Board.reconsider(edit self, reading: Reading) {
 }
 
 pub fn Board.mark(edit self, reading: Reading, words: [Size], mark: Mark) {
+  claim @marks.size == old @marks.size
+  claim every word in 0..@marks.size {
+    @marks[word] == if words.has(word) { mark } else { (old @marks)[word] }
+  }
+
+  claim every offer in old @offers {
+    if honors(offer.words, @marks) { @offers.has(offer) }
+  }
+
   for word in words { @marks[word] = mark }
   @offers = reading.suggest(@marks, @seed, @offers)
 }

@@ -21,6 +21,22 @@ table Pace | share: Int | fewest: Int {
 
 // If it can't follow the plan it makes the other kind of move. With no offer, it does nothing.
 pub fn take_turn(edit board: Board, reading: Reading, plan: Plan) -> Move {
+  // A word that's already kept or struck stays that way.
+  claim board.marks.size == old board.marks.size
+  claim every word, mark in old board.marks {
+    if mark != :open { board.marks[word] == mark }
+  }
+
+  // The partner never spoils the last poem.
+  claim if not (old board.offers).is_empty() { not board.offers.is_empty() }
+
+  // While there's a poem and a word to decide, each turn decides one.
+  claim if not (old board.offers).is_empty() and (old board.marks).has(:open) {
+    any word in 0..board.marks.size {
+      (old board.marks)[word] == :open and board.marks[word] != :open
+    }
+  }
+
   favorite = board.offers.min_by(offer => offer.words.count(word => board.marks[word] == :open))
     else return Move { kept: [], struck: [] }
   move = choose_move(board, favorite, reading, plan)
@@ -30,6 +46,14 @@ pub fn take_turn(edit board: Board, reading: Reading, plan: Plan) -> Move {
 }
 
 fn choose_move(board: Board, favorite: Offer, reading: Reading, plan: Plan) -> Move {
+  proved require board.offers.has(favorite)
+  claim every word in result.kept { favorite.words.has(word) and board.marks[word] == :open }
+  claim every word in result.struck {
+    word < board.marks.size and board.marks[word] == :open and not favorite.words.has(word)
+  }
+
+  claim if board.marks.has(:open) { result.kept.size + result.struck.size > 0 }
+
   open = words_marked(board.marks, :open)
   used = Set.of(board.offers.flat_map(offer => offer.words))
   spare = open.filter(word => not used.has(word))
@@ -50,6 +74,12 @@ fn choose_move(board: Board, favorite: Offer, reading: Reading, plan: Plan) -> M
 // The poem's most vivid open word, with the small ones that lead up to it, as in "under the fog".
 // It's empty if the poem has no open word.
 fn best_phrase(poem: [Size], marks: [Mark], reading: Reading) -> List<Size> {
+  proved require every word in poem { word < marks.size }
+  claim every word in result { poem.has(word) and marks[word] == :open }
+  claim if result.is_empty() {
+    every word in poem { marks[word] != :open }
+  }
+
   last = poem.find_min_by(word => {
     (marks[word] != :open, leads_in(word, reading), reading.feels[word].cost)
   }) else return []
@@ -70,8 +100,17 @@ fn leads_in(word: Size, reading: Reading) -> Bool {
 
 // A share of these words, taken from their longest stretches, as a pen would strike them.
 fn some_stretches(words: [Size], marks: [Mark], pace: Pace) -> List<Size> {
+  claim every word in result { words.has(word) }
+  claim result.is_empty() == words.is_empty()
+
   var stretches = List<List<Size>>()
   for at, word in words {
+    invariant every stretch in stretches {
+      stretch.size > 0 and every each in stretch { words.has(each) }
+    }
+
+    invariant at == 0 or stretches.size > 0
+
     if at > 0 and marks[words[at - 1] + 1..word].all(mark => mark == :struck) {
       stretches[stretches.size - 1].push(word)
     } else {
