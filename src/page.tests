@@ -53,3 +53,20 @@ test "each chosen word stands where it stood, and nothing else is left" (
 
   expect Page.new(prose).emptied(chosen) == expected.lines().map(line => Text(line.trim_end()))
 }
+
+// Characters that join, attach to or change the width of their neighbors.
+const awkward: List<Char> = [
+  'a', '1', ' ', '-', '\t', '\r', 'ℹ', '🌊', '🏽', '🇬', 'ᄀ', 'ᅡ', 'क', '\u{94d}', '\u{301}',
+  '\u{200d}', '\u{fe0f}', '\u{20e3}', '\u{600}', '\u{ad}', '\u{202e}',
+]
+
+test "awkward characters never push a word out of its column" (picks: List<u8>) {
+  var prose = ""
+  for pick in picks { prose.push_char(awkward[Int(pick) % awkward.size]) }
+  page = Page.new(prose)
+  _ = page.emptied(List.filled_by(page.words.size, index => Size(index)))
+  for word in page.words {
+    expect page.lines[word.line][word.start..].starts_with(word.text)
+    expect word.column == unicode.display_width(page.lines[word.line][..word.start])
+  }
+}

@@ -106,3 +106,90 @@ test "the game ends with the poem when every word is decided" {
   expect reply_to(["keep @1-2"]).contains("is in the way")
   expect reply_to(["keep @1-2", "strike far off"]).starts_with("The poem:\n\n    The cold sea\n")
 }
+
+type Line = Int where 1 <= it <= 3
+type Position = Int where 0 <= it < 20
+type Number = Int where 1 <= it <= 3
+
+type Step =
+  | keep(Position)
+  | strike(Position)
+  | free(Position)
+  | strike_line(Line)
+  | pass
+  | more
+  | undo
+
+// No word is repeated, so a printed word says where it came from.
+const distinct_prose = """
+  The cold sea remembers a small lamp,
+    and we sleep under its black
+  wing. Nobody follows my mother through snow.
+  """
+
+fn printed_words(text: Str) -> List<Text> {
+  text.words().map(word => Text(word.trim_chars(ascii_set(",./")))).filter(word => word != "")
+}
+
+test "whatever is typed, what's printed obeys the page that's printed with it" (
+  steps: List<Step>,
+  choice: Number,
+) {
+  originals = printed_words(distinct_prose)
+  page = Page.new(distinct_prose)
+  var session = Session.new(page), reply = List<Text>()
+  for step in steps {
+    reply = session.answer(match step {
+      :keep(at) => "keep {originals[at]}"
+      :strike(at) => "strike {originals[at]}"
+      :free(at) => "free {originals[at]}"
+      :strike_line(line) => "strike @{line}"
+      :pass => "pass"
+      :more => "more"
+      :undo => "undo"
+    })
+
+    if session.is_over { break }
+    expect_offers_to_suit_page(session.answer("page"), originals)
+  }
+
+  if not session.is_over { reply = session.answer("choose {choice}") }
+  if session.is_over { expect_poem_to_stand_in_place(reply) }
+}
+
+fn expect_offers_to_suit_page(reply: [Text], originals: [Text]) {
+  shown = reply[..3].flat_map(line => printed_words(line["1 | ".size..]))
+  offers = reply.filter(line => line.starts_with("  "))
+  expect not offers.is_empty()
+    or reply.any(line => line.contains("in the way") or line.contains("can't make"))
+  for offer in offers {
+    poem = printed_words(offer)[3..].list()  // The number, the mood and the spacing come first.
+    expect poem == originals.filter(word => poem.has(word))
+    for at, word in originals {
+      if shown[at].starts_with("[") { expect poem.has(word) }
+      if shown[at].starts_with("·") { expect not poem.has(word) }
+    }
+  }
+}
+
+fn expect_poem_to_stand_in_place(reply: [Text]) {
+  [above, emptied, _] = reply.split_where(line => line.starts_with("---")) else panic("no rules")
+  alone = printed_words(above.filter(line => line.starts_with(" ")).join(" "))
+  expect not alone.is_empty() and alone == printed_words(emptied.join(" "))
+  expect emptied.size == 3
+  for number, line in distinct_prose.lines() {
+    for column, byte in emptied[number].bytes { expect byte == ' ' or byte == line[column] }
+  }
+}
+
+test "no page and no typing makes the program panic" (
+  prose_typed: Text,
+  typed: Text,
+  command: Command,
+) {
+  page = Page.new("{prose_typed} rain falls")
+  var session = Session.new(page)
+  for line in [typed, "{command.name} {typed}", "pass", "keep @1", "done"] {
+    expect session.answer(line).all(reply => not reply.chars.any(c => c.is_unsafe_to_print()))
+  }
+}

@@ -1,6 +1,26 @@
 #!/bin/sh
-# Tries the built program, $PROGRAM. It runs in an empty folder.
+# Plays whole games with the built program, $PROGRAM. It runs in an empty folder.
 set -eu
 
-printf 'The sea sleeps.\n.\n' | "$PROGRAM" > out
-grep -qF 'The sea sleeps.' out
+expect_text() {
+  grep -qF -- "$1" out || { echo "expected '$1', but got: $(tail -n 40 out)"; exit 1; }
+}
+
+# A pasted page, where the writer only passes.
+{
+  echo 'The cold sea, far off, remembers the moon.'
+  echo .
+  yes pass | head -n 10
+} | "$PROGRAM" > out
+expect_text 'The poem:'
+
+# A kept word that no sentence has room for.
+printf 'Rain falls on the\n.\nkeep the\nquit\n' | "$PROGRAM" > out
+expect_text '"the" is in the way.'
+
+# A page of 5,000 words, with words kept at its two ends.
+yes 'The wind tore at the shutters, and my mother slept.' | head -n 500 > long
+printf 'keep wind#1 mother#500\npass\nchoose 1\n' | "$PROGRAM" long > out
+expect_text 'The poem:'
+tail -n 503 out | sed -n 2p | grep -q '^....wind'
+tail -n 3 out | sed -n 1p | grep -q '^.\{38\}mother'
