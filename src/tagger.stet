@@ -70,7 +70,7 @@ fn by_ending(word: Str) -> List<Part> {
     [:noun(:mass)]
   } else if ends_in(word, "tion sion ment ship ure ist") {
     [:noun(:countable)]
-  } else if ends_in(word, "ous ful less ive able ible ical ic ish est") {
+  } else if ends_in(word, "ous ful less ive able ible ical ic est") {
     [:adjective]
   } else if ends_in(word, "ing") {
     [:verb(:gerund, :nothing), :verb(:gerund, :object), :adjective]
@@ -78,8 +78,10 @@ fn by_ending(word: Str) -> List<Part> {
     [:verb(:past, :object), :verb(:past, :nothing), :verb(:participle, :object), :adjective]
   } else if ends_in(word, "s") and not ends_in(word, "ss us is") {
     [:noun(:plural), :verb(:third, :object), :verb(:third, :nothing)]
-  } else if ends_in(word, "al ant ent ary") or word.has('-') {
+  } else if ends_in(word, "al ant ary") or word.has('-') {
     [:adjective, :noun(:countable)]
+  } else if ends_in(word, "ent ish") {
+    [:adjective, :noun(:countable), :verb(:base, :object)]
   } else {
     [:noun(:countable), :adjective, :verb(:base, :object), :verb(:base, :nothing)]
   }
@@ -114,21 +116,22 @@ fn suitability(kind: Kind, neighbors: Neighbors) -> Int {
 }
 
 table suits_after(before: Part, kind: Kind) -> Int {
-  :article(_) or :determiner(_) or :adjective or :of | :action => -4
-  :article(_) or :determiner(_) or :adjective or :of | :thing  => 1
-  :preposition                          | :thing               => 2
-  :subject_pronoun(_) or :verb(_, :infinitive) | :action       => 4
-  :verb(_, :participle) or :frequency or :negation | :action   => 2
-  :noun(_) or :name or :relative or :to | :action              => 1
-  :verb(_, :description) or :verb(_, :quality) | :quality      => 2
-  _                                     | _                    => 0
+  :article(_) or :determiner(_) or :adjective or :of | :action      => -4
+  :article(_) or :determiner(_) or :adjective or :of | :thing       => 1
+  :preposition                   | :thing                           => 2
+  :subject_pronoun(_) or :verb(_, :infinitive) | :action            => 4
+  :verb(_, :participle) or :frequency or :negation or :to | :action => 2
+  :noun(_) or :name or :relative | :action                          => 1
+  :verb(_, :description) or :verb(_, :quality) | :quality           => 2
+  _                              | _                                => 0
 }
 
 table suits_before(after: Part, kind: Kind) -> Int {
-  :noun(_) or :adjective | :quality                          => 2
+  :noun(_) or :adjective   | :quality                        => 2
   :article(_) or :determiner(_) or :object_pronoun | :action => 2
-  :of or :verb(_, _)     | :thing                            => 2
-  _                      | _                                 => 0
+  :subject_pronoun(:third) | :action                         => 1
+  :of or :verb(_, _)       | :thing                          => 2
+  _                        | _                               => 0
 }
 
 // The sound that decides between "a" and "an".

@@ -23,6 +23,11 @@ test "neighbors decide between a known word's parts of speech" {
   expect best_guesses("a sleeping town")[1] == :adjective
 }
 
+test "an unknown word is a verb when an object follows it" {
+  expect best_guesses(each("to prevent me", "and publish its", "and reduce it"))[1]
+    == :verb(:base, :object)
+}
+
 test "punctuation keeps neighbors apart" {
   expect best_guesses("we will. Toves")[2] == :noun(:plural)
 }
