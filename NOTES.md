@@ -14,3 +14,15 @@
 5. When the partner says that kept words are in the way, freeing them really does let a poem through, unless it has said that no sentence is left.
 6. The partner never changes a word that's already kept or struck, and never spoils the last poem.
 7. Taking turns always gets us closer to a finished poem.
+
+## Other rules
+- Lines are never refilled, so a paragraph that's pasted as one line stays one line. A tab becomes spaces up to the next eighth column, and any other control character becomes one space.
+- A word is a run of letters and digits, with any apostrophes or hyphens inside it. Poems keep each word's capitals, and have no punctuation.
+- A page that isn't UTF-8 or has no words is refused with exit code 1. A file that can't be read gives 2.
+- The writer can overrule any mark, including the partner's. But striking a stretch or a line goes around kept words.
+- A repeated word needs no number if only one of them is unstruck, or for `free`, if only one is marked. If any name in a command is unclear, the command does nothing.
+- The partner has no turn after `free`, or while no pattern fits. If it has nothing to keep it strikes, and if it has nothing spare to strike it keeps.
+- The game ends by itself when a turn leaves every word decided and the kept words fit a pattern. The program exits once the poem is printed, and `quit` or the end of the input exits without one.
+- A suggestion aims for two sentences, and has more only to reach kept words.
+- A suggestion's mood and spacing are measured from its words. One with no mood is called plain.
+- The same page and the same commands always give the same poems.
