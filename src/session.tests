@@ -1,3 +1,5 @@
+import ./screen { listed_poems, printed_poem, printed_words }
+
 const prose = "The cold sea, far off,\nremembers the moon."
 
 // The reply to the last of these lines.
@@ -84,6 +86,27 @@ test "the partner says when there's no sentence left" {
 
 const harbour: Str = embed "../pages/harbour.txt"
 
+test "show N and choose N print the poem that was last listed under N" {
+  page = Page.new(harbour)
+  var session = Session.new(page), reply = session.greeting()
+  for line in each("", "more", "keep mother winter;strike kept", "keep salt;more;undo").split(';') {
+    if not line.is_empty() { reply = session.answer(line) }
+  }
+
+  listed = listed_poems(reply)
+  expect listed.map(row => row.number) == ["1", "2", "3"]
+  expect Set.of(listed.map(row => row.poem)).size == 3
+  for row in listed {
+    for verb in ["show", "choose"] {
+      var fork = copy session
+      printed = printed_poem(fork.answer("{verb} {row.number}"))
+      expect printed.alone == row.poem
+      expect printed_words(printed.emptied.join(" ")) == printed_words(row.poem)
+      expect fork.is_over == (verb == "choose") and fork.board == session.board
+    }
+  }
+}
+
 test "asking for more finds other poems, and leaves the marks alone" {
   page = Page.new(harbour)
   var session = Session.new(page)
@@ -127,10 +150,6 @@ const distinct_prose = """
   wing. Nobody follows my mother through snow.
   """
 
-fn printed_words(text: Str) -> List<Text> {
-  text.words().map(word => Text(word.trim_chars(ascii_set(",./")))).filter(word => word != "")
-}
-
 test "whatever is typed, what's printed obeys the page that's printed with it" (
   steps: List<Step>,
   choice: Number,
@@ -153,7 +172,13 @@ test "whatever is typed, what's printed obeys the page that's printed with it" (
     expect_offers_to_suit_page(session.answer("page"), originals)
   }
 
-  if not session.is_over { reply = session.answer("choose {choice}") }
+  if not session.is_over {
+    chosen = listed_poems(session.answer("page")).first_where(row => row.number == "{choice}")
+    reply = session.answer("choose {choice}")
+    expect session.is_over == (chosen is not none)
+    if chosen is some(row) { expect printed_poem(reply).alone == row.poem }
+  }
+
   if session.is_over { expect_poem_to_stand_in_place(reply) }
 }
 
@@ -173,8 +198,8 @@ fn expect_offers_to_suit_page(reply: [Text], originals: [Text]) {
 }
 
 fn expect_poem_to_stand_in_place(reply: [Text]) {
-  [above, emptied, _] = reply.split_where(line => line.starts_with("---")) else panic("no rules")
-  alone = printed_words(above.filter(line => line.starts_with(" ")).join(" "))
+  emptied = printed_poem(reply).emptied
+  alone = printed_words(printed_poem(reply).alone)
   expect not alone.is_empty() and alone == printed_words(emptied.join(" "))
   expect emptied.size == 3
   for number, line in distinct_prose.lines() {

@@ -1,0 +1,34 @@
+// Reads a reply back from its printed lines alone, as a writer would.
+
+// The words of a poem, with "/" between its lines and "//" between its stanzas.
+pub data Listed { number: Text, mood: Text, spacing: Text, poem: Text }
+
+pub fn listed_poems(reply: [Text]) -> List<Listed> {
+  heading = reply.find("I can see:") else return []
+  rows = reply[heading + 1..].split_where(line => line.is_empty())[0]
+  rows.map(row => {
+    fields = row.words().list()
+    Listed {
+      number: fields[0].trim_suffix("."),
+      mood: fields[1].trim_suffix(","),
+      spacing: fields[2],
+      poem: fields[3..].join(" "),
+    }
+  })
+}
+
+// `alone` is written like a listed poem, and `emptied` has the lines between the rules.
+pub data Printed { alone: Text, emptied: List<Text> }
+
+pub fn printed_poem(reply: [Text]) -> Printed {
+  [above, emptied, _] = reply.split_where(line => line.starts_with("---")) else panic("no rules")
+  stanzas = above.split_where(line => not line.starts_with(" ")).filter(lines => lines.size > 0)
+  Printed {
+    alone: stanzas.map(lines => lines.map(line => Text(line.trim())).join(" / ")).join(" // "),
+    emptied,
+  }
+}
+
+pub fn printed_words(text: Str) -> List<Text> {
+  text.words().map(word => Text(word.trim_chars(ascii_set(",./")))).filter(word => word != "")
+}
