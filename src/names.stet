@@ -63,7 +63,10 @@ fn Names.words_on_lines(self, lines: Str) -> List<Size>? {
 }
 
 fn Names.find_word(self, name: Str, marks: [Mark], wanted: Mark) -> Size {
-  (text, number) = unicode.trim_where(name, unicode.is_punctuation_or_symbol).cut('#')
+  // A word can end in a symbol that's attached to its last letter, so the whole name comes first.
+  is_exact = @by_spelling.has(spelling(name))
+  bare = if is_exact { name } else { unicode.trim_where(name, unicode.is_punctuation_or_symbol) }
+  (text, number) = bare.cut('#')
   twins = @by_spelling.get(spelling(text)) else fail NameError.not_on_page(name)
   if number is some(digits) {
     if digits.to_int() is some(nth) and 1 <= nth <= twins.size { return twins[nth - 1] }

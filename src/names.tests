@@ -52,6 +52,32 @@ test "the name that the partner gives a word finds that word" {
   expect find(Names.new(page).of_word(index)) == [index]
 }
 
+// Characters that join their neighbors, change with case, or mean something in a name.
+const awkward: List<Char> = [
+  'a', 'A', '1', ' ', '-', '’', '.', '#', '@', 'ℹ', '🌊', '🏽', 'Σ', 'İ', '\u{301}', '\u{200d}',
+  '\u{fe0f}', '\u{20e3}', '\u{ad}', '\u{d4e}',
+]
+
+fn expect_names_to_work_when_typed(text: Str) {
+  page = Page.new(text)
+  names = Names.new(page)
+  for index in 0..page.words.size {
+    typed = unicode.words(names.of_word(index))
+    expect typed.size == 1
+    expect names.find(typed[0], page.words.map(_ => Mark.kept), :open) == [index]
+  }
+}
+
+test "a word of awkward characters can be named, whether or not it's repeated" {
+  for a in awkward {
+    for b in awkward {
+      for c in awkward {
+        expect_names_to_work_when_typed("{a}{b}{c} a {a}{b}{c} {a}{b}")
+      }
+    }
+  }
+}
+
 test "the choices are shown in context" {
   page = Page.new(prose)
   expect Names.new(page).explain(:ambiguous("the", [0, 2])) == [

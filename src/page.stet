@@ -35,8 +35,12 @@ fn printable(line: Str) -> Text {
   shown
 }
 
+// A few rare letters attach to whatever follows. With a space, "." or "#" attached, one isn't
+// part of a word, since the writer would have no way to type that word's name.
 fn is_word_letter(letter: Str) -> Bool {
-  letter.chars.first() is some(c) and (unicode.is_letter(c) or unicode.is_digit(c))
+  letter.chars.first() is some(c)
+    and (unicode.is_letter(c) or unicode.is_digit(c))
+    and not letter.chars.any(each => each.is_space() or each is '.' | '#')
 }
 
 // An apostrophe, a hyphen or a soft hyphen is part of a word when it stands between two letters.

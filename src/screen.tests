@@ -29,6 +29,11 @@ pub fn printed_poem(reply: [Text]) -> Printed {
   }
 }
 
+// What the partner tells the writer to try, such as "free the#2".
+pub fn advised_commands(reply: [Text]) -> List<Text> {
+  reply.filter_map(line => line.cut_text(", try: ").1.map(command => Text(command)))
+}
+
 pub fn printed_words(text: Str) -> List<Text> {
   text.words().map(word => Text(word.trim_chars(ascii_set(",./")))).filter(word => word != "")
 }

@@ -1,4 +1,4 @@
-import ./screen { listed_poems, printed_poem, printed_words }
+import ./screen { advised_commands, listed_poems, printed_poem, printed_words }
 
 const prose = "The cold sea, far off,\nremembers the moon."
 
@@ -77,6 +77,31 @@ test "the partner says which kept word is in the way, and what to do about it" {
     To go on, try: free the#2
     To bring back what's missing, try: free moon
     """)
+}
+
+// Keeps every word, strikes the last line, and types back each piece of advice as it's printed.
+// Each has to bring a poem.
+fn checked_advice(text: Str) -> List<Text> {
+  page = Page.new(text)
+  var session = Session.new(page)
+  _ = session.answer("keep @1-{page.lines.size}")
+  _ = session.answer("free @{page.lines.size}")
+  commands = advised_commands(session.answer("strike @{page.lines.size}"))
+  for command in commands {
+    var fork = copy session
+    expect not listed_poems(fork.answer(command)).is_empty()
+  }
+
+  commands
+}
+
+test "the advice names every word that's needed, and works when it's typed back" {
+  expect checked_advice("very rain falls very the\nhow") == ["free very#1 very#2 the"]
+  expect checked_advice("the rain falls under\nthe owl") == ["free under", "free the#2 owl"]
+}
+
+test "advice works for a word that ends in a symbol" {
+  expect checked_advice("the rain falls under the\nok🏽") == ["free under the#2", "free ok🏽"]
 }
 
 test "the partner says when there's no sentence left" {
