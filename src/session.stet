@@ -61,6 +61,18 @@ pub fn Session.answer(edit self, line: Str) -> List<Text> {
   operands = words[1..]
   takes_operands = command.usage != command.name
   if operands.is_empty() == takes_operands { return ["Type it like this: {command.usage}"] }
+  @obey(command, operands)
+}
+
+fn Session.obey(edit self, command: Command, operands: [Str]) -> List<Text> {
+  // The partner has at most one turn, and only after a keep, a strike or a pass.
+  claim partner.take_turn.calls.size <= 1
+  claim if command is not :keep | :strike | :pass { partner.take_turn never called }
+
+  // Looking, asking for more and finishing leave every mark alone.
+  claim if command is not :keep | :strike | :free | :pass | :undo {
+    @board.marks == old @board.marks
+  }
 
   match command {
     :keep => @mark(operands, :kept)
