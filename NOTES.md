@@ -14,6 +14,7 @@
 5. When the partner says that kept words are in the way, freeing them really does let a poem through, unless it has said that no sentence is left.
 6. The partner never changes a word that's already kept or struck, and never spoils the last poem.
 7. Taking turns always gets us closer to a finished poem.
+8. No two suggestions in a list have the same words, or the same mood and spacing.
 
 ## Other rules
 - Lines are never refilled, so a paragraph that's pasted as one line stays one line. A tab becomes spaces up to the next eighth column, and any other control character becomes one space.

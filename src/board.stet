@@ -1,10 +1,11 @@
 // The state of play: the marks, and the poems on offer for just those marks.
 import ./marks { Mark, honors }
-import ./suggestions { Offer, Reading }
+import ./suggestions { Offer, Reading, are_varied }
 
 pub type Board { pub readonly marks: List<Mark>, pub readonly offers: List<Offer>, seed: Int }
   // No offer is ever left over from earlier marks.
   claim every offer in @offers { honors(offer.words, @marks) }
+  claim are_varied(@offers)
 
 pub fn Board.new(reading: Reading, take marks: List<Mark>, seed: Int = 0) -> Board {
   offers = reading.suggest(marks, seed)

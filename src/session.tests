@@ -111,6 +111,18 @@ test "the partner says when there's no sentence left" {
 
 const harbour: Str = embed "../pages/harbour.txt"
 
+const bank: Str = embed "../pages/bank.txt"
+
+test "no two poems in a list have the same mood and spacing" {
+  page = Page.new(bank)
+  var session = Session.new(page)
+  for line in each("keep damp endless;more", "pass;pass;pass;pass;pass").split(';') {
+    listed = listed_poems(session.answer(line))
+    expect listed.size >= 1
+    expect Set.of(listed.map(row => (row.mood, row.spacing))).size == listed.size
+  }
+}
+
 test "show N and choose N print the poem that was last listed under N" {
   page = Page.new(harbour)
   var session = Session.new(page), reply = session.greeting()

@@ -22,6 +22,19 @@ pub fn Offer.lines(self) -> List<List<Size>> {
   lines
 }
 
+// There are at most three, and no two have the same words, or the same mood and spacing.
+pub spec fn are_varied(offers: [Offer]) -> Bool {
+  offers.size <= 3 and every at, one in offers {
+    every other in offers[..at] {
+      one.words != other.words and (one.mood != other.mood or one.spacing != other.spacing)
+    }
+  }
+}
+
+fn Offer.is_like(self, other: Offer) -> Bool {
+  @words == other.words or (@mood == other.mood and @spacing == other.spacing)
+}
+
 // The page as the partner reads it.
 pub type Reading { pub readonly words: List<Tagged>, pub readonly feels: List<Feel> }
 
@@ -34,6 +47,7 @@ pub fn Reading.new(page: Page) -> Reading {
 const whim = 7
 const reuse_cost = 12
 const long_subject = 3
+const most_offers = 3
 
 // Up to one poem for each spacing, and none if no pattern fits. Any `earlier` offers that still
 // suit the marks stay, so that a poem doesn't slip away from a writer who's working toward it.
@@ -44,9 +58,11 @@ pub fn Reading.suggest(self, marks: [Mark], seed: Int, earlier: [Offer] = []) ->
     if honors(offer.words, marks) { result.has(offer) }
   }
 
+  claim if are_varied(earlier) { are_varied(result) }
+
   var offers = earlier.filter(offer => is_honored(offer.words, marks))
   for spacing in Spacing.all {
-    if offers.size >= Spacing.all.size or offers.any(offer => offer.spacing == spacing) { continue }
+    if offers.size >= most_offers or offers.any(offer => offer.spacing == spacing) { continue }
     offer = @unlike(offers, marks, spacing, seed) else continue
 
     // The search gets as near as it can, and this decides whether that's near enough.
@@ -69,7 +85,7 @@ fn Reading.unlike(self, others: [Offer], marks: [Mark], spacing: Spacing, seed: 
 
   unused = Mood.all.filter(mood => others.all(other => other.mood != mood))
   drafts = unused.filter_map(mood => @draft(marks, biases, mood, spacing))
-  drafts.filter(draft => others.all(other => other.words != draft.words)).max_by(draft => {
+  drafts.filter(draft => not others.any(other => draft.is_like(other))).max_by(draft => {
     (unused.any(mood => draft.mood == mood), draft.spacing == spacing, @mood_strength(draft))
   })
 }
