@@ -4,6 +4,7 @@
 - **What does the partner do on its turn?** The spec says only that the two "alternate keeping and striking". Here it strikes after you keep, keeps after you strike, and does both when you pass.
 - **Is a poem one sentence?** Here it may be several, so that words kept far apart can still be joined.
 - **What if no kept word is to blame?** If the unstruck words hold no sentence at all, the partner says that first, and then names every kept word, since none has a place.
+- **What if the page or the marks don't yield three moods and three spacings?** Here a suggestion may then share its mood or its spacing with another, but never both, so the list can be short.
 - **Must the finished poem be grammatical?** The partner's suggestions always fit a pattern, but the writer may finish with any kept words.
 
 ## Rules that must always hold
@@ -15,6 +16,7 @@
 6. The partner never changes a word that's already kept or struck, and never spoils the last poem.
 7. Taking turns always gets us closer to a finished poem.
 8. No two suggestions in a list have the same words, or the same mood and spacing.
+9. The partner looks for three suggestions, each with a mood and a spacing of its own, whether or not words are kept.
 
 ## Other rules
 - Lines are never refilled, so a paragraph that's pasted as one line stays one line. A tab becomes spaces up to the next eighth column, and any other control character becomes one space.

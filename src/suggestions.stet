@@ -46,10 +46,11 @@ pub fn Reading.new(page: Page) -> Reading {
 // Each word's cost varies by less than this, so that asking again finds other poems.
 const whim = 7
 const reuse_cost = 12
+const mood_insistence = 16
 const long_subject = 3
 const most_offers = 3
 
-// Up to one poem for each spacing, and none if no pattern fits. Any `earlier` offers that still
+// Three poems if it can find them, and none if no pattern fits. Any `earlier` offers that still
 // suit the marks stay, so that a poem doesn't slip away from a writer who's working toward it.
 // The same `seed` gives the same poems.
 pub fn Reading.suggest(self, marks: [Mark], seed: Int, earlier: [Offer] = []) -> List<Offer> {
@@ -60,44 +61,123 @@ pub fn Reading.suggest(self, marks: [Mark], seed: Int, earlier: [Offer] = []) ->
 
   claim if are_varied(earlier) { are_varied(result) }
 
-  var offers = earlier.filter(offer => is_honored(offer.words, marks))
+  var offers = earlier.filter(offer => is_honored(offer.words, marks)), drafts = List<Offer>()
   for spacing in Spacing.all {
     if offers.size >= most_offers or offers.any(offer => offer.spacing == spacing) { continue }
-    offer = @unlike(offers, marks, spacing, seed) else continue
+    found = @drafts(offers, marks, spacing, seed)
+    if found.is_empty() { break }
+    if @most_unlike(offers, found.filter(draft => draft.spacing == spacing)) is some(offer) {
+      offers.push(offer)
+    }
 
-    // The search gets as near as it can, and this decides whether that's near enough.
-    if not is_honored(offer.words, marks) { break }
+    drafts.append(found)
+  }
+
+  // A spacing that couldn't be had leaves its place to a poem that differs in another way.
+  while offers.size < most_offers and @most_unlike(offers, drafts) is some(offer) {
     offers.push(offer)
   }
 
   offers
 }
 
-// A poem that aims for this spacing, with a mood and words that the other offers don't have.
-fn Reading.unlike(self, others: [Offer], marks: [Mark], spacing: Spacing, seed: Int) -> Offer? {
+// The draft that adds the most to these offers, or none if each is like one of them.
+fn Reading.most_unlike(self, offers: [Offer], drafts: [Offer]) -> Offer? {
+  claim if result is some(best) {
+    drafts.has(best) and every offer in offers { not best.is_like(offer) }
+  }
+
+  drafts.filter(draft => not offers.any(offer => draft.is_like(offer))).max_by(draft => {
+    has_new_spacing = offers.all(offer => offer.spacing != draft.spacing)
+    (draft.has_new_mood(offers), has_new_spacing, @mood_strength(draft))
+  })
+}
+
+fn Offer.has_new_mood(self, others: [Offer]) -> Bool { others.all(other => other.mood != @mood) }
+
+// Poems that aim for this spacing, and for a mood and words that the other offers don't have.
+// There are none if no pattern fits.
+fn Reading.drafts(
+  self,
+  others: [Offer],
+  marks: [Mark],
+  spacing: Spacing,
+  seed: Int,
+) -> List<Offer> {
+  claim every draft in result { honors(draft.words, marks) }
+
+  biases = @biases(others, seed)
+  aims = @moods_to_try(others, marks)
+  var drafts = List<Offer>()
+  for aim in aims {
+    wanted = Taste { word_costs: @word_costs(aim, biases), spacing, sentences: 2 }
+    drafts.push(@draft(marks, aim, wanted) else return [])
+  }
+
+  // Insisting makes for stiffer poems and takes more searches, so it stops as soon as one will do.
+  for aim in aims {
+    if drafts.any(draft => draft.spacing == spacing and draft.has_new_mood(others)) { break }
+    word_costs = @insistent_costs(aim, biases, others)
+    wanted = Taste { word_costs, spacing, sentences: 2, insists_on_spacing: true }
+    drafts.push(@draft(marks, aim, wanted) else return [])
+  }
+
+  drafts
+}
+
+fn Reading.word_costs(self, aim: Mood, biases: [Int]) -> List<Int> {
+  List.filled_by(@feels.size, word => @feels[word].cost_in(aim) + biases[word])
+}
+
+// These costs favor the aim still more, and count against the moods that other offers have.
+fn Reading.insistent_costs(self, aim: Mood, biases: [Int], others: [Offer]) -> List<Int> {
+  var costs = @word_costs(aim, biases)
+  for word, feel in @feels {
+    mood = feel.mood else continue
+    if mood == aim { costs[word] -= mood_insistence }
+    if others.any(other => other.mood == mood) { costs[word] += mood_insistence }
+  }
+
+  costs
+}
+
+// What each word costs beyond its feel: a whim, and more if another offer has it.
+fn Reading.biases(self, others: [Offer], seed: Int) -> List<Int> {
   var rng = random.new(seed)
-  var biases = marks.map(_ => rng.below(whim) - whim / 2)
+  var biases = @words.map(_ => rng.below(whim) - whim / 2)
   for word in others.flat_map(other => other.words) {
     if @words[word].guesses[0].part is not :determiner(_) | :article(_) {
       biases[word] += reuse_cost
     }
   }
 
-  unused = Mood.all.filter(mood => others.all(other => other.mood != mood))
-  drafts = unused.filter_map(mood => @draft(marks, biases, mood, spacing))
-  drafts.filter(draft => not others.any(other => draft.is_like(other))).max_by(draft => {
-    (unused.any(mood => draft.mood == mood), draft.spacing == spacing, @mood_strength(draft))
-  })
+  biases
 }
 
-fn Reading.draft(self, marks: [Mark], biases: [Int], mood: Mood, spacing: Spacing) -> Offer? {
-  word_costs = List.filled_by(marks.size, word => @feels[word].cost_in(mood) + biases[word])
-  path = try search.best_path(@words, marks, Taste { word_costs, spacing, sentences: 2 })
+// The moods that no offer has. Those with no word left on the page would all give the same poem,
+// so only one of them is tried.
+fn Reading.moods_to_try(self, others: [Offer], marks: [Mark]) -> List<Mood> {
+  var left = Set<Mood>()
+  for word, feel in @feels {
+    if marks[word] != :struck and feel.mood is some(mood) { left.add(mood) }
+  }
+
+  unused = Mood.all.filter(mood => others.all(other => other.mood != mood))
+  unused.filter(mood => left.has(mood)) + unused.filter(mood => not left.has(mood)).first_items(1)
+}
+
+fn Reading.draft(self, marks: [Mark], aim: Mood, wanted: Taste) -> Offer? {
+  claim if result is some(offer) { honors(offer.words, marks) }
+
+  path = try search.best_path(@words, marks, wanted)
   words = path.map(pick => pick.word)
+
+  // The search gets as near as it can, and this decides whether that's near enough.
+  if not is_honored(words, marks) { return none }
   Offer {
     words,
     line_sizes: line_sizes(path),
-    mood: moods.prevailing(words.map(word => @feels[word]), mood),
+    mood: moods.prevailing(words.map(word => @feels[word]), aim),
     spacing: spacing_of(words),
   }
 }

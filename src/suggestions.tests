@@ -1,20 +1,70 @@
 import ./view
 
 const harbour: Str = embed "../pages/harbour.txt"
+const bank: Str = embed "../pages/bank.txt"
 
 fn offered(prose: Str, marks: [Mark]) -> List<Text> {
   page = Page.new(prose)
   view.offers(page, Reading.new(page).suggest(marks, 0))
 }
 
-test "the offers for a real page are small, and differ in mood and spacing" {
-  page = Page.new(harbour)
-  offers = Reading.new(page).suggest(page.words.map(_ => Mark.open), each(0..8))
+// Prose with hardly a word of any mood.
+const lease = """
+  The tenant shall pay the rent on the first day of each month, and shall report
+  any damage to the office within ten days. The company may inspect the property
+  after it gives written notice. Payments that arrive late will incur a fee, which
+  the committee sets each year. Either party can terminate this agreement if the
+  other fails to meet its obligations. The deposit covers repairs and unpaid
+  bills, and the manager returns the balance when the tenant provides an address.
+  These terms replace all previous agreements between the parties.
+  """
+
+// The offers when the words with these spellings are kept, and no other word is marked.
+fn offers_keeping(prose: Str, kept: Str, seed: Int = 0) -> List<Offer> {
+  page = Page.new(prose)
+  marks = page.words.map(word => if kept.words().has(word.text) { Mark.kept } else { :open })
+  expect marks.count(mark => mark == :kept) == kept.words().count()
+  Reading.new(page).suggest(marks, seed)
+}
+
+fn expect_three_moods_and_spacings(offers: [Offer]) {
   expect offers.size == 3
   expect Set.of(offers.map(offer => offer.mood)).size == 3
   expect Set.of(offers.map(offer => offer.spacing)).size == 3
+}
+
+test "the offers for a real page are small, and differ in mood and spacing" {
+  offers = offers_keeping(each(harbour, bank), "", each(0..8))
+  expect_three_moods_and_spacings(offers)
   expect offers.all(offer => 2 <= offer.words.size <= 24)
   expect offers.all(offer => offer.lines().flatten() == offer.words)
+  expect offers.all(offer => offer.lines().count(line => line.is_empty()) <= 1)
+}
+
+test "the offers still differ in mood and spacing once words are kept" {
+  (prose, kept) = each(
+    (harbour, "salt"),
+    (harbour, "wind"),
+    (harbour, "lamp"),
+    (harbour, "mother winter"),
+    (harbour, "October bread gold"),
+    (bank, "birds"),
+    (bank, "famine"),
+    (bank, "planet"),
+    (bank, "worms grandeur"),
+    (bank, "damp endless"),
+  )
+  expect_three_moods_and_spacings(offers_keeping(prose, kept))
+}
+
+test "a page with too few moods still gets three spacings" {
+  offers = offers_keeping(lease, each("", "rent", "deposit", "fee balance"))
+  expect Set.of(offers.map(offer => offer.spacing)).size == 3
+}
+
+test "a page too short for three spacings still gets three moods" {
+  offers = offers_keeping("Mothers sing. Ghosts weep. Storms roar.", "")
+  expect Set.of(offers.map(offer => offer.mood)).size == 3
 }
 
 test "the same poem isn't offered twice" {

@@ -7,7 +7,12 @@ pub type Spacing = close | loose | scattered
 
 // `word_costs` has an entry for each word of the page, which is negative for a word worth having.
 // `sentences` is how many the poem should have.
-pub data Taste { word_costs: List<Int>, spacing: Spacing, sentences: Size }
+pub data Taste {
+  word_costs: List<Int>,
+  spacing: Spacing,
+  sentences: Size,
+  insists_on_spacing: Bool = false,
+}
 
 // Gaps of this many words or more all cost the same.
 pub const wide_gap = 12
@@ -18,17 +23,31 @@ pub const repeat_reach = 12
 const doubt_cost = 25
 const missing_sentence_cost = 22
 const extra_word_cost = 10
+const insistence = 4
 
 // The cost of skipping `gap` words, with the grammar in `state`.
 pub fn Taste.gap_cost(self, gap: Int, state: State) -> Int {
-  // A noun makes the most sense with the words that it came with, whatever the spacing.
-  if gap == 0
-      and state is :phrase(phrase)
-      and (phrase.determiner is not none or phrase.adjectives > 0) {
-    return 0
-  }
+  // No gap is so welcome that it pays for a word past the poem's last sentence.
+  claim if gap >= 0 { result + extra_word_cost > 0 }
 
-  spacing_cost(@spacing, min(gap, wide_gap))
+  counted = min(gap, wide_gap)
+
+  // A noun makes the most sense with the words that it came with, whatever the spacing.
+  is_natural = gap == 0
+    and state is :phrase(phrase)
+    and (phrase.determiner is not none or phrase.adjectives > 0)
+  usual = if is_natural { 0 } else { spacing_cost(@spacing, counted) }
+  if @insists_on_spacing { usual + insistence * straying(@spacing, counted) } else { usual }
+}
+
+// How far a gap pulls the poem's average away from this spacing. One that pulls toward it is
+// negative, so that a poem can make up for a leap between kept words.
+fn straying(spacing: Spacing, gap: Int) -> Int {
+  match spacing {
+    :close => gap - 2
+    :loose => (gap - 4).abs() - 2
+    :scattered => max(6 - gap, 0)
+  }
 }
 
 // Even a close poem pays for taking the very next word, since copying the prose erases nothing.
