@@ -9,6 +9,8 @@ pub fn words_marked(marks: [Mark], mark: Mark) -> List<Size> {
     if marks[word] == mark { result.has(word) }
   }
 
+  claim every at in 1..result.size { result[at - 1] < result[at] }
+
   var found = List<Size>()
   for index, each in marks {
     if each == mark { found.push(index) }

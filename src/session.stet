@@ -1,12 +1,12 @@
 // The conversation: each line that the writer types gets some lines in reply.
 import unicode
 import ./board { Board }
-import ./marks { Mark, words_marked }
+import ./marks { Mark, honors, words_marked }
 import ./names { Names, quoted }
 import ./obstacles { Obstacle }
 import ./page { Page }
 import ./partner { Move, Plan }
-import ./suggestions { Reading }
+import ./suggestions { Reading, read_through }
 import ./view
 
 table Command | usage: Str       | purpose: Str {
@@ -81,7 +81,7 @@ fn Session.obey(edit self, command: Command, operands: [Str]) -> List<Text> {
     :pass => @pass()
     :undo => @undo()
     :more => @look_again()
-    :show => view.alone_and_in_place(@page, @offered_poem(operands) else return @no_such_offer())
+    :show => @laid_out(@offered_poem(operands) else return @no_such_offer())
     :choose => @finish(@offered_poem(operands) else return @no_such_offer())
     :page => @position()
     :text => view.marked_page(@page, @board.marks.map(_ => Mark.open))
@@ -190,6 +190,15 @@ fn Session.look_again(edit self) -> List<Text> {
 }
 
 fn Session.offered_poem(self, operands: [Str]) -> List<List<Size>>? {
+  // The list counts from 1, and every number on it has its poem.
+  claim every at, offer in @board.offers {
+    if operands.size == 1 and operands[0].to_int() == at + 1 {
+      result is some(poem) and read_through(poem) == offer.words
+    }
+  }
+
+  claim if result is some(poem) { honors(read_through(poem), @board.marks) }
+
   [digits] = operands else return none
   number = try digits.to_int()
   if 1 <= number <= @board.offers.size { @board.offers[number - 1].lines() } else { none }
@@ -207,6 +216,15 @@ fn Session.finish_with_kept_words(edit self) -> List<Text> {
 }
 
 fn Session.finish(edit self, poem: [List<Size>]) -> List<Text> {
+  proved require honors(read_through(poem), @board.marks)
+
   @is_over = true
-  ["The poem:"] + view.alone_and_in_place(@page, poem)
+  ["The poem:"] + @laid_out(poem)
+}
+
+// Every poem that's shown or finished with is printed here.
+fn Session.laid_out(self, poem: [List<Size>]) -> List<Text> {
+  proved require honors(read_through(poem), @board.marks)
+
+  view.alone_and_in_place(@page, poem)
 }

@@ -11,10 +11,17 @@ import ./taste { Spacing, Taste }
 // each line. An empty line separates sentences. The mood and the spacing are the ones that it
 // turned out to have.
 pub data Offer { words: List<Size>, line_sizes: List<Size>, mood: Mood?, spacing: Spacing }
+  where line_sizes.sum() == words.size
+
+pub spec fn read_through(lines: [List<Size>]) -> [Size] { lines.flat_map(line => line) }
 
 pub fn Offer.lines(self) -> List<List<Size>> {
+  claim read_through(result) == @words
+
   var lines = List<List<Size>>(), rest = @words[..]
-  for size in @line_sizes {
+  for at, size in @line_sizes {
+    invariant read_through(lines) + rest == @words and rest.size == @line_sizes[at..].sum()
+
     lines.push(rest[..size].list())
     rest = rest[size..]
   }
@@ -207,6 +214,8 @@ fn spacing_of(words: [Size]) -> Spacing {
 }
 
 fn line_sizes(path: [Pick]) -> List<Size> {
+  claim result.sum() == path.size
+
   var sizes = List<Size>()
   for at, pick in path {
     if at > 0 and pick.before is :start { sizes.push(0) }
