@@ -1,5 +1,6 @@
 // The state of play: the marks, and the poems on offer for just those marks.
 import ./marks { Mark, honors }
+import ./paths { is_poem }
 import ./suggestions { Offer, Reading, are_varied }
 
 pub type Board { pub readonly marks: List<Mark>, pub readonly offers: List<Offer>, seed: Int }
@@ -7,13 +8,22 @@ pub type Board { pub readonly marks: List<Mark>, pub readonly offers: List<Offer
   claim every offer in @offers { honors(offer.words, @marks) }
   claim are_varied(@offers)
 
+// Every offer fits the sentence patterns.
+pub spec fn Board.is_true_to(self, reading: Reading) -> Bool {
+  every offer in @offers { is_poem(offer.words, reading.words) }
+}
+
 pub fn Board.new(reading: Reading, take marks: List<Mark>, seed: Int = 0) -> Board {
+  claim result.is_true_to(reading)
+
   offers = reading.suggest(marks, seed)
   Board { marks, offers, seed }
 }
 
 // Takes a fresh look for poems.
 pub fn Board.reconsider(edit self, reading: Reading) {
+  claim @is_true_to(reading)
+
   @seed += 1
   @offers = reading.suggest(@marks, @seed)
 }
@@ -27,6 +37,8 @@ pub fn Board.mark(edit self, reading: Reading, words: [Size], mark: Mark) {
   claim every offer in old @offers {
     if honors(offer.words, @marks) { @offers.has(offer) }
   }
+
+  claim if (old self).is_true_to(reading) { @is_true_to(reading) }
 
   for word in words { @marks[word] = mark }
   @offers = reading.suggest(@marks, @seed, @offers)

@@ -37,6 +37,8 @@ pub fn take_turn(edit board: Board, reading: Reading, plan: Plan) -> Move {
     }
   }
 
+  claim if (old board).is_true_to(reading) { board.is_true_to(reading) }
+
   favorite = board.offers.min_by(offer => offer.words.count(word => board.marks[word] == :open))
     else return Move { kept: [], struck: [] }
   move = choose_move(board, favorite, reading, plan)

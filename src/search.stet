@@ -3,13 +3,13 @@
 // It reads the page once. For each state of the grammar it remembers only the best ways of
 // getting there, so its time grows in step with the page. Costs decide which path is found, but
 // never whether one is.
+part proofs/search
+
 import ./grammar { Part, State }
 import ./marks { Mark }
+import ./paths { Pick, fits, goes_on, state_after, stays_within }
 import ./tagger { Guess, Tagged }
 import ./taste { Taste, capital_cost, repeat_cost, repeat_reach, wide_gap }
-
-// One word of a path. `before` is the grammar's state when the word is read.
-pub data Pick { word: Size, part: Part, before: State }
 
 // Paths with the same place can go on in the same ways. `sentences` stops counting when the poem
 // has more than the taste asks for.
@@ -24,8 +24,12 @@ data Trail { place: Place, last: Frozen<Link>? = none, missed: Size = 0, cost: I
 // The best path of whole sentences that has no struck word, or none if there's no such path.
 // It has as many of the kept words as any path can, which may not be all of them.
 pub fn best_path(words: [Tagged], marks: [Mark], taste: Taste) -> List<Pick>? {
+  claim if result is some(path) { fits(path, words) and stays_within(path, marks, marks.size) }
+
   var trails: List<Trail> = [Trail { place: Place { state: :start, sentences: 1 } }]
   for word, mark in marks {
+    invariant every trail in trails { is_sound(trail, words, marks, word) }
+
     if mark == :struck { continue }
     extended = extend(arrivals(trails, word, taste), words, word, taste)
     if mark == :kept {
@@ -45,6 +49,8 @@ pub fn best_path(words: [Tagged], marks: [Mark], taste: Taste) -> List<Pick>? {
 
 // Keeps the better of this trail and the one that's already at its place.
 fn enter(edit best: Map<Place, Trail>, trail: Trail) {
+  claim every each in best.values() { each == trail or (old best).values().has(each) }
+
   edit rival = best.get_or_insert(trail.place, trail)
   if (trail.missed, trail.cost) < (rival.missed, rival.cost) { rival = trail }
 }
@@ -55,6 +61,8 @@ fn Trail.gap_to(self, word: Size) -> Int? { @last.map(link => word - link.word -
 // All gaps from `wide_gap` up cost the same, so among trails that ended that long ago, only
 // the best at each place can still win.
 fn without_outdone(trails: [Trail], word: Size) -> List<Trail> {
+  claim every trail in result { trails.has(trail) }
+
   var distant = Map<Place, Trail>(), recent = List<Trail>()
   for trail in trails {
     if trail.gap_to(word) is some(gap) and gap >= wide_gap {
@@ -69,6 +77,10 @@ fn without_outdone(trails: [Trail], word: Size) -> List<Trail> {
 
 // The best way to reach this word in each place, either within a sentence or to begin a new one.
 fn arrivals(trails: [Trail], word: Size, taste: Taste) -> List<Trail> {
+  claim every arrived in result {
+    any trail in trails { arrives_as(trail, arrived) }
+  }
+
   var best = Map<Place, Trail>()
   for trail in trails {
     gap_cost = trail.gap_to(word).map(gap => taste.gap_cost(gap, trail.place.state)) else 0
@@ -88,6 +100,10 @@ fn Place.next_sentence(self, state: State, taste: Taste) -> Place {
 
 // The best trails that end with this word, one for each place that it can lead to.
 fn extend(trails: [Trail], words: [Tagged], word: Size, taste: Taste) -> List<Trail> {
+  claim every longer in result {
+    any trail in trails { extends_to(trail, longer, words, word) }
+  }
+
   var best = Map<Place, Trail>()
   for trail in trails {
     before = trail.place.state
@@ -120,8 +136,12 @@ fn repeats(last: Frozen<Link>?, words: [Tagged], guess: Guess, reach: Int) -> Bo
 }
 
 fn Trail.picks(self, words: [Tagged]) -> List<Pick> {
+  claim result == path_to(@last, words)
+
   var picks = List<Pick>(), rest = @last
   while rest is some(link) {
+    invariant path_to(rest, words) + picks.reversed() == path_to(@last, words)
+
     picks.push(Pick {
       word: link.word,
       part: words[link.word].guesses[link.guess].part,

@@ -41,6 +41,8 @@ pub type Session {
   earlier: List<Board> = [],
   pub readonly is_over: Bool = false,
 }
+  claim @board.is_true_to(@reading)
+  claim every board in @earlier { board.is_true_to(@reading) }
 
 pub fn Session.new(page: Page) -> Session {
   reading = Reading.new(page)

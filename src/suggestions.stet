@@ -3,7 +3,8 @@ import random
 import ./marks { Mark, honors, is_honored }
 import ./moods { Feel, Mood }
 import ./page { Page }
-import ./search { Pick }
+import ./paths { Pick, is_poem }
+import ./search
 import ./tagger { Tagged }
 import ./taste { Spacing, Taste }
 
@@ -67,6 +68,7 @@ pub fn Reading.suggest(self, marks: [Mark], seed: Int, earlier: [Offer] = []) ->
   }
 
   claim if are_varied(earlier) { are_varied(result) }
+  claim every offer in result { earlier.has(offer) or is_poem(offer.words, @words) }
 
   var offers = earlier.filter(offer => is_honored(offer.words, marks)), drafts = List<Offer>()
   for spacing in Spacing.all {
@@ -111,7 +113,7 @@ fn Reading.drafts(
   spacing: Spacing,
   seed: Int,
 ) -> List<Offer> {
-  claim every draft in result { honors(draft.words, marks) }
+  claim every draft in result { honors(draft.words, marks) and is_poem(draft.words, @words) }
 
   biases = @biases(others, seed)
   aims = @moods_to_try(others, marks)
@@ -174,7 +176,7 @@ fn Reading.moods_to_try(self, others: [Offer], marks: [Mark]) -> List<Mood> {
 }
 
 fn Reading.draft(self, marks: [Mark], aim: Mood, wanted: Taste) -> Offer? {
-  claim if result is some(offer) { honors(offer.words, marks) }
+  claim if result is some(offer) { honors(offer.words, marks) and is_poem(offer.words, @words) }
 
   path = try search.best_path(@words, marks, wanted)
   words = path.map(pick => pick.word)

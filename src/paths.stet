@@ -1,0 +1,47 @@
+// What it means for a path through the page to fit the sentence patterns. The search is proved
+// against these definitions, which are never built into the program.
+import ./grammar { Part, State }
+import ./marks { Mark }
+import ./tagger { Tagged }
+
+// One word of a path. `before` is the grammar's state when the word is read.
+pub data Pick { word: Size, part: Part, before: State }
+
+// Whether the words at these positions can be read in a way that fits.
+pub spec fn is_poem(positions: [Size], words: [Tagged]) -> Bool {
+  any path: List<Pick> {
+    fits(path, words) and path.map(pick => pick.word) == positions
+  }
+}
+
+// Whether the path is one or more whole sentences.
+pub spec fn fits(path: [Pick], words: [Tagged]) -> Bool {
+  state_after(path, words) is some(:whole(_))
+}
+
+// The grammar's state at the end of the path. It's none if a word is read as something that it
+// wasn't guessed to be, or where no pattern has room for it.
+pub spec fn state_after(path: [Pick], words: [Tagged]) -> State? {
+  last = path.last() else return State.start
+  state = try state_after(path[..path.size - 1], words)
+  word = try words.get(last.word)
+  is_guessed = word.guesses.any(guess => guess.part == last.part)
+  if is_guessed and goes_on(state, last.before) {
+    last.before.next(last.part, word.sound)
+  } else {
+    none
+  }
+}
+
+// The next word either continues a sentence, or begins a new one after a whole one.
+pub spec fn goes_on(state: State, before: State) -> Bool {
+  before == state or (state is :whole(_) and before == :start)
+}
+
+// Whether the path takes unstruck words in the page's order, from among the first `end`.
+pub spec fn stays_within(path: [Pick], marks: [Mark], end: Int) -> Bool {
+  last = path.last() else return true
+  last.word < end
+    and marks.get(last.word) is some(:open | :kept)
+    and stays_within(path[..path.size - 1], marks, last.word)
+}
