@@ -45,3 +45,14 @@ pub spec fn stays_within(path: [Pick], marks: [Mark], end: Int) -> Bool {
     and marks.get(last.word) is some(:open | :kept)
     and stays_within(path[..path.size - 1], marks, last.word)
 }
+
+// How many kept words the path leaves out, among the first `end`.
+pub spec fn skipped(path: [Pick], marks: [Mark], end: Int) -> Int {
+  range_list(0, end)
+    .count(word => marks.get(word) == :kept and not path.any(pick => pick.word == word))
+}
+
+// A path of whole sentences with no struck word. It may leave out kept ones.
+pub spec fn is_candidate(path: [Pick], words: [Tagged], marks: [Mark]) -> Bool {
+  fits(path, words) and stays_within(path, marks, marks.size)
+}

@@ -7,7 +7,7 @@ part proofs/search
 
 import ./grammar { Part, State }
 import ./marks { Mark }
-import ./paths { Pick, fits, goes_on, state_after, stays_within }
+import ./paths { Pick, goes_on, is_candidate, skipped, state_after, stays_within }
 import ./tagger { Guess, Tagged }
 import ./taste { Taste, capital_cost, repeat_cost, repeat_reach, wide_gap }
 
@@ -24,19 +24,35 @@ data Trail { place: Place, last: Frozen<Link>? = none, missed: Size = 0, cost: I
 // The best path of whole sentences that has no struck word, or none if there's no such path.
 // It has as many of the kept words as any path can, which may not be all of them.
 pub fn best_path(words: [Tagged], marks: [Mark], taste: Taste) -> List<Pick>? {
-  claim if result is some(path) { fits(path, words) and stays_within(path, marks, marks.size) }
+  claim if result is some(path) { is_candidate(path, words, marks) }
+  claim every rival: List<Pick> {
+    if is_candidate(rival, words, marks) {
+      result is some(path) and skipped(path, marks, marks.size) <= skipped(rival, marks, marks.size)
+    }
+  }
 
   var trails: List<Trail> = [Trail { place: Place { state: :start, sentences: 1 } }]
   for word, mark in marks {
     invariant every trail in trails { is_sound(trail, words, marks, word) }
+    invariant is_complete(trails, words, marks, word)
 
-    if mark == :struck { continue }
-    extended = extend(arrivals(trails, word, taste), words, word, taste)
+    if mark == :struck {
+      proof pass_struck_word(trails, words, marks, word)
+      continue
+    }
+
+    spec before = trails
+    arrived = arrivals(trails, word, taste)
+    extended = extend(arrived, words, word, taste)
     if mark == :kept {
       for edit trail in trails { trail.missed += 1 }
     }
 
-    trails = without_outdone(trails, word) + extended
+    spec passed = trails
+    waiting = without_outdone(trails, word)
+    proof stay_sound(before, passed, waiting, arrived, extended, words, marks, word)
+    proof stay_complete(before, passed, waiting, arrived, extended, words, marks, word)
+    trails = waiting + extended
   }
 
   finished = trails.filter(trail => trail.place.state is :whole(_))
@@ -49,7 +65,11 @@ pub fn best_path(words: [Tagged], marks: [Mark], taste: Taste) -> List<Pick>? {
 
 // Keeps the better of this trail and the one that's already at its place.
 fn enter(edit best: Map<Place, Trail>, trail: Trail) {
+  proved require is_by_place(best)
+  claim is_by_place(best)
   claim every each in best.values() { each == trail or (old best).values().has(each) }
+  claim covers(best.values(), trail.place.state, trail.missed)
+  claim every each in (old best).values() { covers(best.values(), each.place.state, each.missed) }
 
   edit rival = best.get_or_insert(trail.place, trail)
   if (trail.missed, trail.cost) < (rival.missed, rival.cost) { rival = trail }
@@ -61,10 +81,17 @@ fn Trail.gap_to(self, word: Size) -> Int? { @last.map(link => word - link.word -
 // All gaps from `wide_gap` up cost the same, so among trails that ended that long ago, only
 // the best at each place can still win.
 fn without_outdone(trails: [Trail], word: Size) -> List<Trail> {
-  claim every trail in result { trails.has(trail) }
+  claim are_best_of(trails, result)
 
   var distant = Map<Place, Trail>(), recent = List<Trail>()
-  for trail in trails {
+  for at, trail in trails {
+    invariant is_by_place(distant)
+    invariant every each in distant.values() { trails.has(each) }
+    invariant every each in recent { trails.has(each) }
+    invariant every each in trails[..at] {
+      recent.has(each) or covers(distant.values(), each.place.state, each.missed)
+    }
+
     if trail.gap_to(word) is some(gap) and gap >= wide_gap {
       enter(edit distant, trail)
     } else {
@@ -82,7 +109,14 @@ fn arrivals(trails: [Trail], word: Size, taste: Taste) -> List<Trail> {
   }
 
   var best = Map<Place, Trail>()
-  for trail in trails {
+  for at, trail in trails {
+    invariant is_by_place(best)
+    invariant every each in best.values() {
+      any source in trails { arrives_as(source, each) }
+    }
+
+    invariant every each in trails[..at] { has_arrived(each, best.values()) }
+
     gap_cost = trail.gap_to(word).map(gap => taste.gap_cost(gap, trail.place.state)) else 0
     arrived = Trail { ..trail, cost: trail.cost + gap_cost }
     enter(edit best, arrived)
@@ -100,14 +134,31 @@ fn Place.next_sentence(self, state: State, taste: Taste) -> Place {
 
 // The best trails that end with this word, one for each place that it can lead to.
 fn extend(trails: [Trail], words: [Tagged], word: Size, taste: Taste) -> List<Trail> {
-  claim every longer in result {
-    any trail in trails { extends_to(trail, longer, words, word) }
-  }
+  claim are_extensions(trails, result, words, word)
 
   var best = Map<Place, Trail>()
-  for trail in trails {
+  for at, trail in trails {
+    invariant is_by_place(best)
+    invariant every each in best.values() {
+      any source in trails { extends_to(source, each, words, word) }
+    }
+
+    invariant every each in trails[..at] { is_extended(each, best.values(), words, word) }
+
     before = trail.place.state
     for number, guess in words[word].guesses {
+      invariant is_by_place(best)
+      invariant every each in best.values() {
+        any source in trails { extends_to(source, each, words, word) }
+      }
+
+      invariant every each in trails[..at] { is_extended(each, best.values(), words, word) }
+      invariant every each in words[word].guesses[..number] {
+        if before.next(each.part, words[word].sound) is some(next) {
+          covers(best.values(), next, trail.missed)
+        }
+      }
+
       state = before.next(guess.part, words[word].sound) else continue
       place = if before is :whole(_) and state is :joined {
         trail.place.next_sentence(state, taste)

@@ -10,7 +10,32 @@ spec fn path_to(last: Frozen<Link>?, words: [Tagged]) -> [Pick] {
 // A trail through the first `end` words that's in the state that it says it's in.
 spec fn is_sound(trail: Trail, words: [Tagged], marks: [Mark], end: Int) -> Bool {
   path = path_to(trail.last, words)
-  state_after(path, words) == trail.place.state and stays_within(path, marks, end)
+  state_after(path, words) == trail.place.state
+    and stays_within(path, marks, end)
+    and trail.missed == skipped(path, marks, end)
+}
+
+// Whether one of the trails is in this state, and has missed no more kept words than this.
+spec fn covers(trails: [Trail], state: State, missed: Int) -> Bool {
+  any trail in trails { trail.place.state == state and trail.missed <= missed }
+}
+
+// Every path through the first `end` words has a trail that's as good.
+spec fn is_complete(trails: [Trail], words: [Tagged], marks: [Mark], end: Int) -> Bool {
+  every path: List<Pick> {
+    if state_after(path, words) is some(state) and stays_within(path, marks, end) {
+      covers(trails, state, skipped(path, marks, end))
+    }
+  }
+}
+
+spec fn is_by_place(best: Map<Place, Trail>) -> Bool {
+  every place, trail in best { trail.place == place }
+}
+
+spec fn are_best_of(trails: [Trail], best: [Trail]) -> Bool {
+  (every trail in best { trails.has(trail) })
+    and every trail in trails { covers(best, trail.place.state, trail.missed) }
 }
 
 spec fn arrives_as(trail: Trail, arrived: Trail) -> Bool {
@@ -28,4 +53,163 @@ spec fn extends_to(trail: Trail, longer: Trail, words: [Tagged], word: Size) -> 
     and link.previous == trail.last
     and longer.missed == trail.missed
     and trail.place.state.next(guess.part, tagged.sound) == longer.place.state
+}
+
+spec fn has_arrived(trail: Trail, arrived: [Trail]) -> Bool {
+  covers(arrived, trail.place.state, trail.missed)
+    and if trail.place.state is :whole(_) { covers(arrived, :start, trail.missed) }
+}
+
+spec fn are_arrivals(trails: [Trail], arrived: [Trail]) -> Bool {
+  (every each in arrived {
+    any trail in trails { arrives_as(trail, each) }
+  }) and every trail in trails { has_arrived(trail, arrived) }
+}
+
+spec fn is_extended(trail: Trail, extended: [Trail], words: [Tagged], word: Size) -> Bool {
+  tagged = words.get(word) else return true
+  every guess in tagged.guesses {
+    if trail.place.state.next(guess.part, tagged.sound) is some(next) {
+      covers(extended, next, trail.missed)
+    }
+  }
+}
+
+spec fn are_extensions(trails: [Trail], extended: [Trail], words: [Tagged], word: Size) -> Bool {
+  (every each in extended {
+    any trail in trails { extends_to(trail, each, words, word) }
+  }) and every trail in trails { is_extended(trail, extended, words, word) }
+}
+
+// The trails once they've gone past a word with this mark.
+spec fn have_passed(trails: [Trail], passed: [Trail], mark: Mark) -> Bool {
+  passed.size == trails.size and every at, trail in trails {
+    passed[at].place == trail.place
+      and passed[at].last == trail.last
+      and passed[at].missed == trail.missed + if mark == :kept { 1 } else { 0 }
+  }
+}
+
+proof fn ends_before(path: [Pick], marks: [Mark], end: Int) {
+  require stays_within(path, marks, end)
+  claim every pick in path { pick.word < end }
+}
+
+proof fn skip_word(path: [Pick], marks: [Mark], word: Size) {
+  require word < marks.size, stays_within(path, marks, word)
+  claim stays_within(path, marks, word + 1)
+  claim skipped(path, marks, word + 1)
+    == skipped(path, marks, word) + if marks[word] == :kept { 1 } else { 0 }
+
+  ends_before(path, marks, word)
+}
+
+proof fn take_word(path: [Pick], pick: Pick, marks: [Mark]) {
+  claim skipped(path + [pick], marks, pick.word + 1) == skipped(path, marks, pick.word)
+}
+
+proof fn pass_struck_word(trails: [Trail], words: [Tagged], marks: [Mark], word: Size) {
+  require word < marks.size, marks[word] == :struck
+  require every trail in trails { is_sound(trail, words, marks, word) }
+  require is_complete(trails, words, marks, word)
+  claim every trail in trails { is_sound(trail, words, marks, word + 1) } by {
+    skip_word(path_to(trail.last, words), marks, word)
+  }
+
+  claim is_complete(trails, words, marks, word + 1)
+
+  prove every path: List<Pick> {
+    if stays_within(path, marks, word + 1) {
+      stays_within(path, marks, word)
+        and skipped(path, marks, word + 1) == skipped(path, marks, word)
+    }
+  } by {
+    skip_word(path, marks, word)
+  }
+}
+
+proof fn stay_sound(
+  trails: [Trail],
+  passed: [Trail],
+  waiting: [Trail],
+  arrived: [Trail],
+  extended: [Trail],
+  words: [Tagged],
+  marks: [Mark],
+  word: Size,
+) {
+  require word < marks.size, marks[word] != :struck
+  require have_passed(trails, passed, marks[word]), are_best_of(passed, waiting)
+  require are_arrivals(trails, arrived), are_extensions(arrived, extended, words, word)
+  require every trail in trails { is_sound(trail, words, marks, word) }
+  claim every trail in waiting + extended { is_sound(trail, words, marks, word + 1) }
+
+  prove every at in 0..passed.size { is_sound(passed[at], words, marks, word + 1) } by {
+    skip_word(path_to(trails[at].last, words), marks, word)
+  }
+
+  prove every longer in extended { is_sound(longer, words, marks, word + 1) } by {
+    if arrived.first_where(each => extends_to(each, longer, words, word)) is some(ready)
+        and trails.first_where(each => arrives_as(each, ready)) is some(trail) {
+      extend_soundly(trail, ready, longer, words, marks, word)
+    }
+  }
+}
+
+proof fn extend_soundly(
+  trail: Trail,
+  ready: Trail,
+  longer: Trail,
+  words: [Tagged],
+  marks: [Mark],
+  word: Size,
+) {
+  require word < marks.size, marks[word] != :struck, is_sound(trail, words, marks, word)
+  require arrives_as(trail, ready), extends_to(ready, longer, words, word)
+  claim is_sound(longer, words, marks, word + 1)
+
+  if path_to(longer.last, words).last() is some(pick) {
+    take_word(path_to(trail.last, words), pick, marks)
+  }
+}
+
+proof fn stay_complete(
+  trails: [Trail],
+  passed: [Trail],
+  waiting: [Trail],
+  arrived: [Trail],
+  extended: [Trail],
+  words: [Tagged],
+  marks: [Mark],
+  word: Size,
+) {
+  require word < marks.size
+  require have_passed(trails, passed, marks[word]), are_best_of(passed, waiting)
+  require are_arrivals(trails, arrived), are_extensions(arrived, extended, words, word)
+  require is_complete(trails, words, marks, word)
+  claim is_complete(waiting + extended, words, marks, word + 1)
+
+  prove every path: List<Pick> {
+    if state_after(path, words) is some(state) and stays_within(path, marks, word + 1) {
+      covers(waiting + extended, state, skipped(path, marks, word + 1))
+    }
+  } by {
+    if state_after(path, words) is some(state) {
+      if path.last() is some(pick) and pick.word == word {
+        earlier = path[..path.size - 1]
+        prove path == earlier + [pick]
+        take_word(earlier, pick, marks)
+        prove state_after(earlier, words) is some(previous)
+          and goes_on(previous, pick.before)
+          and covers(trails, previous, skipped(earlier, marks, word))
+        prove covers(arrived, pick.before, skipped(earlier, marks, word))
+        prove covers(extended, state, skipped(path, marks, word + 1))
+      } else {
+        skip_word(path, marks, word)
+        prove covers(trails, state, skipped(path, marks, word))
+        prove covers(passed, state, skipped(path, marks, word + 1))
+        prove covers(waiting, state, skipped(path, marks, word + 1))
+      }
+    }
+  }
 }
