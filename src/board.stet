@@ -1,6 +1,6 @@
 // The state of play: the marks, and the poems on offer for just those marks.
 import ./marks { Mark, honors }
-import ./paths { is_poem }
+import ./paths { has_poem, is_poem }
 import ./suggestions { Offer, Reading, are_varied }
 
 pub type Board { pub readonly marks: List<Mark>, pub readonly offers: List<Offer>, seed: Int }
@@ -8,9 +8,10 @@ pub type Board { pub readonly marks: List<Mark>, pub readonly offers: List<Offer
   claim every offer in @offers { honors(offer.words, @marks) }
   claim are_varied(@offers)
 
-// Every offer fits the sentence patterns.
+// Every offer fits the sentence patterns, and there is one if any poem obeys the marks.
 pub spec fn Board.is_true_to(self, reading: Reading) -> Bool {
-  every offer in @offers { is_poem(offer.words, reading.words) }
+  (every offer in @offers { is_poem(offer.words, reading.words) })
+    and if has_poem(reading.words, @marks) { not @offers.is_empty() }
 }
 
 pub fn Board.new(reading: Reading, take marks: List<Mark>, seed: Int = 0) -> Board {

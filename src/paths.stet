@@ -1,11 +1,16 @@
 // What it means for a path through the page to fit the sentence patterns. The search is proved
 // against these definitions, which are never built into the program.
 import ./grammar { Part, State }
-import ./marks { Mark }
+import ./marks { Mark, honors }
 import ./tagger { Tagged }
 
 // One word of a path. `before` is the grammar's state when the word is read.
 pub data Pick { word: Size, part: Part, before: State }
+
+// Whether any choice of the page's words obeys the marks and fits the patterns.
+pub spec fn has_poem(words: [Tagged], marks: [Mark]) -> Bool {
+  any poem: List<Size> { honors(poem, marks) and is_poem(poem, words) }
+}
 
 // Whether the words at these positions can be read in a way that fits.
 pub spec fn is_poem(positions: [Size], words: [Tagged]) -> Bool {
@@ -55,4 +60,48 @@ pub spec fn skipped(path: [Pick], marks: [Mark], end: Int) -> Int {
 // A path of whole sentences with no struck word. It may leave out kept ones.
 pub spec fn is_candidate(path: [Pick], words: [Tagged], marks: [Mark]) -> Bool {
   fits(path, words) and stays_within(path, marks, marks.size)
+}
+
+// `stays_within` and `skipped` say of a path what `honors` says of its words.
+pub proof fn honors_by_path(path: [Pick], marks: [Mark]) {
+  claim honors(path.map(pick => pick.word), marks)
+    == (stays_within(path, marks, marks.size) and skipped(path, marks, marks.size) == 0)
+
+  within_by_words(path, marks, marks.size)
+  spec poem = path.map(pick => pick.word)
+  prove every word in 0..marks.size { poem.has(word) == path.any(pick => pick.word == word) }
+  prove (skipped(path, marks, marks.size) == 0) == every word in 0..marks.size {
+    if marks[word] == :kept { poem.has(word) }
+  }
+}
+
+pub proof fn within_by_words(path: [Pick], marks: [Mark], end: Int) {
+  claim stays_within(path, marks, end)
+    == ((every pick in path {
+      pick.word < end and marks.get(pick.word) is some(:open | :kept)
+    }) and every at in 1..path.size { path[at - 1].word < path[at].word })
+
+  if path.last() is some(last) {
+    within_by_words(path[..path.size - 1], marks, last.word)
+    if every at in 1..path.size { path[at - 1].word < path[at].word } {
+      prove every at in 0..path.size - 1 { path[at].word < last.word }
+    }
+  }
+}
+
+// If there's a poem, some candidate leaves out no kept word.
+pub proof fn poem_has_path(words: [Tagged], marks: [Mark]) {
+  claim if has_poem(words, marks) {
+    any path: List<Pick> {
+      is_candidate(path, words, marks) and skipped(path, marks, marks.size) == 0
+    }
+  }
+
+  prove every path: List<Pick> {
+    if honors(path.map(pick => pick.word), marks) {
+      stays_within(path, marks, marks.size) and skipped(path, marks, marks.size) == 0
+    }
+  } by {
+    honors_by_path(path, marks)
+  }
 }

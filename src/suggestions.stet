@@ -3,7 +3,7 @@ import random
 import ./marks { Mark, honors, is_honored }
 import ./moods { Feel, Mood }
 import ./page { Page }
-import ./paths { Pick, is_poem }
+import ./paths { Pick, has_poem, is_poem }
 import ./search
 import ./tagger { Tagged }
 import ./taste { Spacing, Taste }
@@ -69,9 +69,12 @@ pub fn Reading.suggest(self, marks: [Mark], seed: Int, earlier: [Offer] = []) ->
 
   claim if are_varied(earlier) { are_varied(result) }
   claim every offer in result { earlier.has(offer) or is_poem(offer.words, @words) }
+  claim if has_poem(@words, marks) { not result.is_empty() }
 
   var offers = earlier.filter(offer => is_honored(offer.words, marks)), drafts = List<Offer>()
-  for spacing in Spacing.all {
+  for at, spacing in Spacing.all {
+    invariant if at > 0 and has_poem(@words, marks) { offers.size + drafts.size > 0 }
+
     if offers.size >= most_offers or offers.any(offer => offer.spacing == spacing) { continue }
     found = @drafts(offers, marks, spacing, seed)
     if found.is_empty() { break }
@@ -96,6 +99,8 @@ fn Reading.most_unlike(self, offers: [Offer], drafts: [Offer]) -> Offer? {
     drafts.has(best) and every offer in offers { not best.is_like(offer) }
   }
 
+  claim if offers.is_empty() and not drafts.is_empty() { result is not none }
+
   drafts.filter(draft => not offers.any(offer => draft.is_like(offer))).max_by(draft => {
     has_new_spacing = offers.all(offer => offer.spacing != draft.spacing)
     (draft.has_new_mood(offers), has_new_spacing, @mood_strength(draft))
@@ -114,6 +119,7 @@ fn Reading.drafts(
   seed: Int,
 ) -> List<Offer> {
   claim every draft in result { honors(draft.words, marks) and is_poem(draft.words, @words) }
+  claim if others.is_empty() and has_poem(@words, marks) { not result.is_empty() }
 
   biases = @biases(others, seed)
   aims = @moods_to_try(others, marks)
@@ -166,6 +172,8 @@ fn Reading.biases(self, others: [Offer], seed: Int) -> List<Int> {
 // The moods that no offer has. Those with no word left on the page would all give the same poem,
 // so only one of them is tried.
 fn Reading.moods_to_try(self, others: [Offer], marks: [Mark]) -> List<Mood> {
+  claim if others.is_empty() { not result.is_empty() }
+
   var left = Set<Mood>()
   for word, feel in @feels {
     if marks[word] != :struck and feel.mood is some(mood) { left.add(mood) }
@@ -177,8 +185,11 @@ fn Reading.moods_to_try(self, others: [Offer], marks: [Mark]) -> List<Mood> {
 
 fn Reading.draft(self, marks: [Mark], aim: Mood, wanted: Taste) -> Offer? {
   claim if result is some(offer) { honors(offer.words, marks) and is_poem(offer.words, @words) }
+  claim if has_poem(@words, marks) { result is not none }
 
+  proof paths.poem_has_path(@words, marks)
   path = try search.best_path(@words, marks, wanted)
+  proof paths.honors_by_path(path, marks)
   words = path.map(pick => pick.word)
 
   // The search gets as near as it can, and this decides whether that's near enough.
