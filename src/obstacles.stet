@@ -1,6 +1,7 @@
 // Works out why no sentence pattern fits.
-import ./marks { Mark, words_marked }
+import ./marks { Mark, honors, words_marked }
 import ./moods
+import ./paths { Pick, has_poem, is_candidate, is_poem }
 import ./search
 import ./tagger { Tagged }
 import ./taste { Taste }
@@ -17,33 +18,74 @@ pub data Obstacle {
 // This outweighs any matter of taste, so that few struck words are asked back.
 const rescue_cost = 1000
 
+// The marks as they'd be once these words were freed.
+spec fn freeing(freed: [Size], marks: [Mark]) -> [Mark] {
+  range_list(0, marks.size).map(word => if freed.any(each => each == word) {
+    Mark.open
+  } else {
+    marks.get(word) else Mark.open
+  })
+}
+
 pub fn find(words: [Tagged], marks: [Mark]) -> Obstacle {
   // Only a kept word is ever blamed.
   claim every word in result.in_the_way { word < marks.size and marks[word] == :kept }
 
+  // Freeing the blamed words lets a poem through, so if there's none now, some word is blamed.
+  claim if result.has_sentence { has_poem(words, freeing(result.in_the_way, marks)) }
+  claim if result.has_sentence and not has_poem(words, marks) { not result.in_the_way.is_empty() }
+
+  // It only says that no sentence is left if that's so, and then it blames every kept word.
+  claim if not result.has_sentence {
+    (every path: List<Pick> { not is_candidate(path, words, marks) })
+      and result.in_the_way == words_marked(marks, :kept)
+  }
+
+  claim if not result.rescuers.is_empty() { has_poem(words, freeing(result.rescuers, marks)) }
+
   // Where either of two words could be blamed, these costs put the blame on the duller one.
   costs = words.map(word => moods.feel_of(word).cost)
   nearest = plain_path(words, marks, costs)
-  Obstacle {
-    in_the_way: left_out(marks, nearest else []),
-    has_sentence: nearest is not none,
-    rescuers: rescuers(words, marks),
-  }
+  in_the_way = left_out(marks, nearest else [])
+  prove if nearest is some(poem) { honors(poem, freeing(in_the_way, marks)) }
+  prove if nearest is some(poem) and in_the_way.is_empty() { honors(poem, marks) }
+  Obstacle { in_the_way, has_sentence: nearest is not none, rescuers: rescuers(words, marks) }
 }
 
 fn rescuers(words: [Tagged], marks: [Mark]) -> List<Size> {
+  claim if not result.is_empty() { has_poem(words, freeing(result, marks)) }
+
   unstruck = marks.map(mark => if mark == :struck { Mark.open } else { mark })
   costs = marks.map(mark => if mark == :struck { rescue_cost } else { 0 })
   path = plain_path(words, unstruck, costs) else return []
-  if left_out(marks, path).is_empty() { path.filter(word => marks[word] == :struck) } else { [] }
+  if not left_out(marks, path).is_empty() { return [] }
+  struck = path.filter(word => marks[word] == :struck)
+  prove honors(path, freeing(struck, marks))
+  struck
 }
 
 fn plain_path(words: [Tagged], marks: [Mark], word_costs: [Int]) -> List<Size>? {
+  claim if result is some(poem) {
+    is_poem(poem, words)
+      and (every word in poem { word < marks.size and marks[word] != :struck })
+      and every at in 1..poem.size { poem[at - 1] < poem[at] }
+  }
+
+  claim if result is none {
+    every path: List<Pick> { not is_candidate(path, words, marks) }
+  }
+
   path = try search.best_path(words, marks, Taste { word_costs, spacing: :close, sentences: 1 })
+  proof paths.within_by_words(path, marks, marks.size)
   path.map(pick => pick.word)
 }
 
 fn left_out(marks: [Mark], path: [Size]) -> List<Size> {
+  claim every word in result { word < marks.size and marks[word] == :kept }
+  claim every word in 0..marks.size {
+    if marks[word] == :kept { result.has(word) != path.has(word) }
+  }
+
   used = Set.of(path)
   words_marked(marks, :kept).filter(word => not used.has(word))
 }
