@@ -10,6 +10,7 @@ pub type Board { pub readonly marks: List<Mark>, pub readonly offers: List<Offer
 
 // Every offer fits the sentence patterns, and there is one if any poem obeys the marks.
 pub spec fn Board.is_true_to(self, reading: Reading) -> Bool {
+  opaque
   (every offer in @offers { is_poem(offer.words, reading.words) })
     and if has_poem(reading.words, @marks) { not @offers.is_empty() }
 }

@@ -1,6 +1,6 @@
 // The partner's turn. It works toward its favorite offer, which is the one nearest to being done.
 import ./board { Board }
-import ./marks { Mark, words_marked }
+import ./marks { Mark, honors, words_marked }
 import ./suggestions { Offer, Reading }
 
 // The partner does what the writer didn't, and both after a pass.
@@ -42,8 +42,13 @@ pub fn take_turn(edit board: Board, reading: Reading, plan: Plan) -> Move {
   favorite = board.offers.min_by(offer => offer.words.count(word => board.marks[word] == :open))
     else return Move { kept: [], struck: [] }
   move = choose_move(board, favorite, reading, plan)
+
+  // The favorite outlasts both halves of the move.
+  spec poem = favorite
   board.mark(reading, move.kept, :kept)
+  prove honors(poem.words, board.marks) and board.offers.has(poem)
   board.mark(reading, move.struck, :struck)
+  prove honors(poem.words, board.marks) and board.offers.has(poem)
   move
 }
 

@@ -9,6 +9,7 @@ pub data Pick { word: Size, part: Part, before: State }
 
 // Whether any choice of the page's words obeys the marks and fits the patterns.
 pub spec fn has_poem(words: [Tagged], marks: [Mark]) -> Bool {
+  opaque
   any poem: List<Size> { honors(poem, marks) and is_poem(poem, words) }
 }
 

@@ -75,6 +75,10 @@ pub fn Reading.suggest(self, marks: [Mark], seed: Int, earlier: [Offer] = []) ->
   for at, spacing in Spacing.all {
     invariant if at > 0 and has_poem(@words, marks) { offers.size + drafts.size > 0 }
 
+    // Stating this keeps the proof quick.
+    invariant every draft in drafts { honors(draft.words, marks) and is_poem(draft.words, @words) }
+    invariant every offer in offers { honors(offer.words, marks) }
+
     if offers.size >= most_offers or offers.any(offer => offer.spacing == spacing) { continue }
     found = @drafts(offers, marks, spacing, seed)
     if found.is_empty() { break }
