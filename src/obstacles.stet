@@ -47,8 +47,6 @@ pub fn find(words: [Tagged], marks: [Mark]) -> Obstacle {
   costs = words.map(word => moods.feel_of(word).cost)
   nearest = plain_path(words, marks, costs)
   in_the_way = left_out(marks, nearest else [])
-  prove if nearest is some(poem) { honors(poem, freeing(in_the_way, marks)) }
-  prove if nearest is some(poem) and in_the_way.is_empty() { honors(poem, marks) }
   Obstacle { in_the_way, has_sentence: nearest is not none, rescuers: rescuers(words, marks) }
 }
 

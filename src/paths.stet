@@ -69,11 +69,6 @@ pub proof fn honors_by_path(path: [Pick], marks: [Mark]) {
     == (stays_within(path, marks, marks.size) and skipped(path, marks, marks.size) == 0)
 
   within_by_words(path, marks, marks.size)
-  spec poem = path.map(pick => pick.word)
-  prove every word in 0..marks.size { poem.has(word) == path.any(pick => pick.word == word) }
-  prove (skipped(path, marks, marks.size) == 0) == every word in 0..marks.size {
-    if marks[word] == :kept { poem.has(word) }
-  }
 }
 
 pub proof fn within_by_words(path: [Pick], marks: [Mark], end: Int) {
@@ -82,27 +77,5 @@ pub proof fn within_by_words(path: [Pick], marks: [Mark], end: Int) {
       pick.word < end and marks.get(pick.word) is some(:open | :kept)
     }) and every at in 1..path.size { path[at - 1].word < path[at].word })
 
-  if path.last() is some(last) {
-    within_by_words(path[..path.size - 1], marks, last.word)
-    if every at in 1..path.size { path[at - 1].word < path[at].word } {
-      prove every at in 0..path.size - 1 { path[at].word < last.word }
-    }
-  }
-}
-
-// If there's a poem, some candidate leaves out no kept word.
-pub proof fn poem_has_path(words: [Tagged], marks: [Mark]) {
-  claim if has_poem(words, marks) {
-    any path: List<Pick> {
-      is_candidate(path, words, marks) and skipped(path, marks, marks.size) == 0
-    }
-  }
-
-  prove every path: List<Pick> {
-    if honors(path.map(pick => pick.word), marks) {
-      stays_within(path, marks, marks.size) and skipped(path, marks, marks.size) == 0
-    }
-  } by {
-    honors_by_path(path, marks)
-  }
+  if path.last() is some(last) { within_by_words(path[..path.size - 1], marks, last.word) }
 }

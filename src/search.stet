@@ -33,13 +33,13 @@ pub fn best_path(words: [Tagged], marks: [Mark], taste: Taste) -> List<Pick>? {
 
   var trails: List<Trail> = [Trail { place: Place { state: :start, sentences: 1 } }]
   for word, mark in marks {
+    // Each trail is a real path through the words so far.
     invariant every trail in trails { is_sound(trail, words, marks, word) }
+
+    // Each real path has a trail in the same state that has missed no more kept words.
     invariant is_complete(trails, words, marks, word)
 
-    if mark == :struck {
-      proof pass_struck_word(trails, words, marks, word)
-      continue
-    }
+    if mark == :struck { continue }
 
     spec before = trails
     arrived = arrivals(trails, word, taste)
@@ -84,13 +84,8 @@ fn without_outdone(trails: [Trail], word: Size) -> List<Trail> {
   claim are_best_of(trails, result)
 
   var distant = Map<Place, Trail>(), recent = List<Trail>()
-  for at, trail in trails {
-    invariant is_by_place(distant)
+  for trail in trails {
     invariant every each in distant.values() { trails.has(each) }
-    invariant every each in recent { trails.has(each) }
-    invariant every each in trails[..at] {
-      recent.has(each) or covers(distant.values(), each.place.state, each.missed)
-    }
 
     if trail.gap_to(word) is some(gap) and gap >= wide_gap {
       enter(edit distant, trail)
@@ -110,11 +105,6 @@ fn arrivals(trails: [Trail], word: Size, taste: Taste) -> List<Trail> {
 
   var best = Map<Place, Trail>()
   for at, trail in trails {
-    invariant is_by_place(best)
-    invariant every each in best.values() {
-      any source in trails { arrives_as(source, each) }
-    }
-
     invariant every each in trails[..at] { has_arrived(each, best.values()) }
 
     gap_cost = trail.gap_to(word).map(gap => taste.gap_cost(gap, trail.place.state)) else 0

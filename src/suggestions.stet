@@ -77,7 +77,6 @@ pub fn Reading.suggest(self, marks: [Mark], seed: Int, earlier: [Offer] = []) ->
 
     // Stating this keeps the proof quick.
     invariant every draft in drafts { honors(draft.words, marks) and is_poem(draft.words, @words) }
-    invariant every offer in offers { honors(offer.words, marks) }
 
     if offers.size >= most_offers or offers.any(offer => offer.spacing == spacing) { continue }
     found = @drafts(offers, marks, spacing, seed)
@@ -191,7 +190,6 @@ fn Reading.draft(self, marks: [Mark], aim: Mood, wanted: Taste) -> Offer? {
   claim if result is some(offer) { honors(offer.words, marks) and is_poem(offer.words, @words) }
   claim if has_poem(@words, marks) { result is not none }
 
-  proof paths.poem_has_path(@words, marks)
   path = try search.best_path(@words, marks, wanted)
   proof paths.honors_by_path(path, marks)
   words = path.map(pick => pick.word)

@@ -90,42 +90,11 @@ spec fn have_passed(trails: [Trail], passed: [Trail], mark: Mark) -> Bool {
   }
 }
 
-proof fn ends_before(path: [Pick], marks: [Mark], end: Int) {
-  require stays_within(path, marks, end)
-  claim every pick in path { pick.word < end }
-}
-
 proof fn skip_word(path: [Pick], marks: [Mark], word: Size) {
   require word < marks.size, stays_within(path, marks, word)
   claim stays_within(path, marks, word + 1)
   claim skipped(path, marks, word + 1)
     == skipped(path, marks, word) + if marks[word] == :kept { 1 } else { 0 }
-
-  ends_before(path, marks, word)
-}
-
-proof fn take_word(path: [Pick], pick: Pick, marks: [Mark]) {
-  claim skipped(path + [pick], marks, pick.word + 1) == skipped(path, marks, pick.word)
-}
-
-proof fn pass_struck_word(trails: [Trail], words: [Tagged], marks: [Mark], word: Size) {
-  require word < marks.size, marks[word] == :struck
-  require every trail in trails { is_sound(trail, words, marks, word) }
-  require is_complete(trails, words, marks, word)
-  claim every trail in trails { is_sound(trail, words, marks, word + 1) } by {
-    skip_word(path_to(trail.last, words), marks, word)
-  }
-
-  claim is_complete(trails, words, marks, word + 1)
-
-  prove every path: List<Pick> {
-    if stays_within(path, marks, word + 1) {
-      stays_within(path, marks, word)
-        and skipped(path, marks, word + 1) == skipped(path, marks, word)
-    }
-  } by {
-    skip_word(path, marks, word)
-  }
 }
 
 proof fn stay_sound(
@@ -146,30 +115,6 @@ proof fn stay_sound(
 
   prove every at in 0..passed.size { is_sound(passed[at], words, marks, word + 1) } by {
     skip_word(path_to(trails[at].last, words), marks, word)
-  }
-
-  prove every longer in extended { is_sound(longer, words, marks, word + 1) } by {
-    if arrived.first_where(each => extends_to(each, longer, words, word)) is some(ready)
-        and trails.first_where(each => arrives_as(each, ready)) is some(trail) {
-      extend_soundly(trail, ready, longer, words, marks, word)
-    }
-  }
-}
-
-proof fn extend_soundly(
-  trail: Trail,
-  ready: Trail,
-  longer: Trail,
-  words: [Tagged],
-  marks: [Mark],
-  word: Size,
-) {
-  require word < marks.size, marks[word] != :struck, is_sound(trail, words, marks, word)
-  require arrives_as(trail, ready), extends_to(ready, longer, words, word)
-  claim is_sound(longer, words, marks, word + 1)
-
-  if path_to(longer.last, words).last() is some(pick) {
-    take_word(path_to(trail.last, words), pick, marks)
   }
 }
 
@@ -197,18 +142,9 @@ proof fn stay_complete(
     if state_after(path, words) is some(state) {
       if path.last() is some(pick) and pick.word == word {
         earlier = path[..path.size - 1]
-        prove path == earlier + [pick]
-        take_word(earlier, pick, marks)
-        prove state_after(earlier, words) is some(previous)
-          and goes_on(previous, pick.before)
-          and covers(trails, previous, skipped(earlier, marks, word))
         prove covers(arrived, pick.before, skipped(earlier, marks, word))
-        prove covers(extended, state, skipped(path, marks, word + 1))
       } else {
         skip_word(path, marks, word)
-        prove covers(trails, state, skipped(path, marks, word))
-        prove covers(passed, state, skipped(path, marks, word + 1))
-        prove covers(waiting, state, skipped(path, marks, word + 1))
       }
     }
   }
