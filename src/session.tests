@@ -133,7 +133,9 @@ test "show N and choose N print the poem that was last listed under N" {
   listed = listed_poems(reply)
   expect listed.map(row => row.number) == ["1", "2", "3"]
   expect Set.of(listed.map(row => row.poem)).size == 3
-  for row in listed {
+  for at, row in listed {
+    offer = session.board.offers[at]
+    expect row.mood == (offer.mood?.name else "plain") and row.spacing == offer.spacing.name
     for verb in ["show", "choose"] {
       var fork = copy session
       printed = printed_poem(fork.answer("{verb} {row.number}"))
@@ -148,9 +150,11 @@ test "asking for more finds other poems, and leaves the marks alone" {
   page = Page.new(harbour)
   var session = Session.new(page)
   _ = session.answer("keep salt")
-  before = session.board
-  _ = session.answer("more")
-  expect session.board.marks == before.marks and session.board.offers != before.offers
+  for _ in 0..3 {
+    before = session.board
+    _ = session.answer("more")
+    expect session.board.marks == before.marks and session.board.offers != before.offers
+  }
 }
 
 test "the partner strikes after a keep, keeps after a strike, and does both after a pass" {

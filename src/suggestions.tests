@@ -24,7 +24,27 @@ fn offers_keeping(prose: Str, kept: Str, seed: Int = 0) -> List<Offer> {
   page = Page.new(prose)
   marks = page.words.map(word => if kept.words().has(word.text) { Mark.kept } else { :open })
   expect marks.count(mark => mark == :kept) == kept.words().count()
-  Reading.new(page).suggest(marks, seed)
+  reading = Reading.new(page)
+  offers = reading.suggest(marks, seed)
+  for offer in offers { expect_true_label(offer, reading) }
+  offers
+}
+
+// Offers could be made to look varied by naming each for what it aimed at.
+fn expect_true_label(offer: Offer, reading: Reading) {
+  found = offer.words.filter_map(word => reading.feels[word].mood)
+  expect (offer.mood is none) == found.is_empty()
+  if offer.mood is some(named) {
+    expect Mood.all.all(
+      other => found.count(mood => mood == other) <= found.count(mood => mood == named)
+    )
+  }
+
+  gaps =
+    List.filled_by(offer.words.size - 1, at => min(offer.words[at + 1] - offer.words[at] - 1, 12))
+  average = F64(gaps.sum()) / F64(max(gaps.size, 1))
+  expect offer.spacing
+    == if average <= 2.5 { Spacing.close } else if average <= 5.5 { :loose } else { :scattered }
 }
 
 fn expect_three_moods_and_spacings(offers: [Offer]) {
@@ -65,6 +85,16 @@ test "a page with too few moods still gets three spacings" {
 test "a page too short for three spacings still gets three moods" {
   offers = offers_keeping("Mothers sing. Ghosts weep. Storms roar.", "")
   expect Set.of(offers.map(offer => offer.mood)).size == 3
+}
+
+test "offers go separate ways through the page" {
+  offers = offers_keeping(harbour, "", each(0..4))
+  expect Set.of(offers.flat_map(offer => offer.words)).size
+    >= offers.sum(offer => offer.words.size) - 2
+}
+
+test "a poem with no word of any mood is called plain" {
+  expect offered("We pay them", [Mark.open; 3]) == ["  1. plain, close         We pay them"]
 }
 
 test "the same poem isn't offered twice" {
@@ -110,3 +140,5 @@ expect spacing_of([4]) == :close
 expect spacing_of([0, 1, 2, 3, 4, 5, 900]) == :close
 expect spacing_of([0, 5, 10]) == :loose
 expect spacing_of([0, 20, 40]) == :scattered
+expect spacing_of([0, 3, 7]) == :close and spacing_of([0, 4, 8]) == :loose
+expect spacing_of([0, 6, 13]) == :loose and spacing_of([0, 7, 14]) == :scattered
