@@ -37,3 +37,41 @@ test "each line is answered as it's typed, and the program ends with the poem" w
     expect comb.stdout().contains("The poem:")
   })
 }
+
+test "indents, tabs and blank lines hold each word in place, from input to output" with scenarios {
+  with_tool(() => {
+    text = "\n   very  cold rain,\r\n\n\tso to speak, falls\n\n"
+    write_file("indented", text)
+    moves = "keep very rain falls\ndone\n"
+    output = if each(true, false) {
+      run_command("indented", input: moves).stdout
+    } else {
+      run_command("", input: "{text}.\n{moves}").stdout
+    }
+
+    expect output.ends_with("""
+      The poem:
+
+          very rain
+          falls
+
+      --------------------------
+
+         very       rain
+
+                           falls
+
+      --------------------------
+
+
+      """)
+  })
+}
+
+test "quit and the end of the input both leave without a poem" with scenarios {
+  with_tool(() => {
+    ended = run_command("page", input: "\n")
+    expect ended.exit_code == 0 and not ended.stdout.contains("The poem:")
+    expect run_command("page", input: "quit\nchoose 1\n") == ended
+  })
+}

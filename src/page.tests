@@ -4,6 +4,7 @@ test "words keep their inner apostrophes and hyphens, and lose other punctuation
   expect words_of("\"Don’t,\" said the well-fed cat--twice.")
     == ["Don’t", "said", "the", "well-fed", "cat", "twice"]
   expect words_of("'tis the boys' 2nd café—no?") == ["tis", "the", "boys", "2nd", "café", "no"]
+  expect words_of("har\u{ad}bour") == ["har\u{ad}bour"]
   expect words_of(" ... \n\n").is_empty()
 }
 

@@ -23,6 +23,14 @@ test "left to itself, the partner finishes a small poem in a few turns" {
   expect 4 <= board.offers[0].words.size <= 20
 }
 
+test "told to strike, the partner keeps only if it has no spare word" {
+  (prose, keeps) = each(("rain falls very", false), ("rain falls", true))
+  reading = Reading.new(Page.new(prose))
+  var board = Board.new(reading, reading.words.map(_ => Mark.open))
+  move = take_turn(edit board, reading, :strike)
+  expect move.kept.is_empty() != keeps and move.struck.is_empty() == keeps
+}
+
 test "a kept word brings the small words that lead up to it" {
   reading = Reading.new(Page.new("we sat under the fog"))
   expect best_phrase([0, 1, 2, 3, 4], [Mark.open; 5], reading) == [2, 3, 4]

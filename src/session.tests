@@ -17,6 +17,12 @@ test "the page shows what's kept and what's struck" {
   expect reply_to(["strike @1", "text"]) == "1 | The cold sea, far off,\n2 | remembers the moon."
 }
 
+test "a struck word leaves as many dots as it had columns" {
+  page = Page.new("café 海辺 very")
+  var session = Session.new(page)
+  expect session.answer("Strike café 海辺")[0] == "1 | ···· ···· very"
+}
+
 test "a move with an unclear name marks nothing" {
   expect reply_to(["keep sea sun"]) == "I can't find \"sun\" on the page."
   expect reply_to(["keep sea the", "page"]) == reply_to(["page"])
@@ -102,6 +108,31 @@ test "the advice names every word that's needed, and works when it's typed back"
 
 test "advice works for a word that ends in a symbol" {
   expect checked_advice("the rain falls under the\nok🏽") == ["free under the#2", "free ok🏽"]
+}
+
+test "every word that's in the way is named, however many there are" {
+  page = Page.new("very rain how falls why the")
+  var session = Session.new(page)
+  unused = "is in the way. None of my sentence patterns uses that word."
+  expect session.answer("keep @1")[2..] == [
+    "\"very\" {unused}",
+    "\"how\" {unused}",
+    "\"why\" {unused}",
+    "\"the\" is in the way. I read it as a word that needs a noun, and no sentence has room for it there.",
+    "To go on, try: free very how why the",
+  ]
+}
+
+test "when no sentence is left, the partner says that first, and then names every kept word" {
+  page = Page.new("the old\nrain falls")
+  var session = Session.new(page)
+  _ = session.answer("strike @2")
+  expect session.answer("keep @1")[3..].map(line => Text(line.cut('.').0)) == [
+    "I can't make any sentence from the words that are left",
+    "\"the\" is in the way",
+    "\"old\" is in the way",
+    "To bring back what's missing, try: free rain falls",
+  ]
 }
 
 test "the partner says when there's no sentence left" {

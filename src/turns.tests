@@ -92,7 +92,12 @@ fn expect_fair_game(steps: [Step]) {
     expect session.is_over == (has_turn and not after.marks.has(:open))
     if session.is_over { return }
 
+    // With no poem there's advice, unless no sentence is left, and each piece of it works.
     expect after.advice.is_empty() or after.poems.is_empty()
+    if after.poems.is_empty() and after.advice.is_empty() {
+      expect session.answer("page").any(line => line.starts_with("I can't make any sentence"))
+    }
+
     for command in after.advice {
       var fork = copy session
       expect not listed_poems(fork.answer(command)).is_empty()
