@@ -99,9 +99,7 @@ fn without_outdone(trails: [Trail], word: Size) -> List<Trail> {
 
 // The best way to reach this word in each place, either within a sentence or to begin a new one.
 fn arrivals(trails: [Trail], word: Size, taste: Taste) -> List<Trail> {
-  claim every arrived in result {
-    any trail in trails { arrives_as(trail, arrived) }
-  }
+  claim are_arrivals(trails, result)
 
   var best = Map<Place, Trail>()
   for at, trail in trails {
@@ -128,21 +126,11 @@ fn extend(trails: [Trail], words: [Tagged], word: Size, taste: Taste) -> List<Tr
 
   var best = Map<Place, Trail>()
   for at, trail in trails {
-    invariant is_by_place(best)
-    invariant every each in best.values() {
-      any source in trails { extends_to(source, each, words, word) }
-    }
-
-    invariant every each in trails[..at] { is_extended(each, best.values(), words, word) }
+    invariant is_extending(trails, at, best, words, word)
 
     before = trail.place.state
     for number, guess in words[word].guesses {
-      invariant is_by_place(best)
-      invariant every each in best.values() {
-        any source in trails { extends_to(source, each, words, word) }
-      }
-
-      invariant every each in trails[..at] { is_extended(each, best.values(), words, word) }
+      invariant is_extending(trails, at, best, words, word)
       invariant every each in words[word].guesses[..number] {
         if before.next(each.part, words[word].sound) is some(next) {
           covers(best.values(), next, trail.missed)

@@ -60,6 +60,7 @@ spec fn has_arrived(trail: Trail, arrived: [Trail]) -> Bool {
     and if trail.place.state is :whole(_) { covers(arrived, :start, trail.missed) }
 }
 
+// Each arrival comes from a trail, and each way that a trail can go on has one that's as good.
 spec fn are_arrivals(trails: [Trail], arrived: [Trail]) -> Bool {
   (every each in arrived {
     any trail in trails { arrives_as(trail, each) }
@@ -75,10 +76,27 @@ spec fn is_extended(trail: Trail, extended: [Trail], words: [Tagged], word: Size
   }
 }
 
+// Each extended trail is a real step from a trail, and each real step has one that's as good.
 spec fn are_extensions(trails: [Trail], extended: [Trail], words: [Tagged], word: Size) -> Bool {
   (every each in extended {
     any trail in trails { extends_to(trail, each, words, word) }
   }) and every trail in trails { is_extended(trail, extended, words, word) }
+}
+
+// The same, when only the first `done` trails have been extended.
+spec fn is_extending(
+  trails: [Trail],
+  done: Size,
+  best: Map<Place, Trail>,
+  words: [Tagged],
+  word: Size,
+) -> Bool {
+  is_by_place(best)
+    and (every each in best.values() {
+      any trail in trails { extends_to(trail, each, words, word) }
+    })
+    and done <= trails.size
+    and every trail in trails[..done] { is_extended(trail, best.values(), words, word) }
 }
 
 // The trails once they've gone past a word with this mark.
@@ -97,6 +115,7 @@ proof fn skip_word(path: [Pick], marks: [Mark], word: Size) {
     == skipped(path, marks, word) + if marks[word] == :kept { 1 } else { 0 }
 }
 
+// These two lemmas carry the search's invariants past one unstruck word.
 proof fn stay_sound(
   trails: [Trail],
   passed: [Trail],
