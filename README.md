@@ -48,28 +48,46 @@ A WORD is spelled as on the page. `she#2` is the second "she", `cold..nets` is a
 `/` ends a line and `//` a stanza. If no sentence pattern fits, the partner names the kept word that's
 in the way, and says what to free.
 
+The partner looks for three poems, each with its own mood and spacing. If it can't find them, two may
+share a mood or a spacing, but never both, and the list may be shorter. That's usual late in a game,
+on a very short page, or in prose with few words of feeling, and now and then it happens with just a
+word kept. It doesn't mean that no other poem exists, so try `more`.
+
 Parts of speech are guesses, from about 1,200 common words and from endings and neighbors, so a poem
-can misread a rare word. A turn on a page of 1,500 words takes under a second, and the time grows in
-step with the page, to about 40 seconds for 100,000 words.
+can misread a rare word. A turn on a page of 1,500 words takes a second or two, and the time grows in
+step with the page. It can take up to twice as long when a mood or a spacing is hard to find.
 
 ## How sure it is
 
-**Checked on every call:** a suggestion has only words of the page, in order, with all the kept words
-and none of the struck ones. The search isn't proved. It's proved that the check says exactly this,
-and that no suggestion is on offer without meeting it for the current marks.
+The proofs are about word positions and marks. They take the guessed parts of speech and the patterns
+in src/grammar.stet as given, and stop before anything is turned into text. They don't rule out a
+crash.
 
 **Proved:**
-- The partner's turn never changes a word that's already kept or struck.
+- Every suggestion has only words of the page, each once and in order, with all the kept words and
+  none of the struck ones. So does every poem that's shown or that ends the game.
+- Every suggestion fits the sentence patterns. If any choice of words fits them and suits the marks,
+  there's a suggestion.
+- There are at most three suggestions, and no two have the same words, or the same mood and spacing.
+- The poem that's looked up for a number has the words of the suggestion in that place.
+- A suggestion stays on offer after a keep, a strike or a free, if it still suits the marks.
+- Only a kept word is ever found to be in the way. With no suggestion, either some word is in the way
+  and freeing all such words lets a poem through, or the unstruck words really hold no sentence.
+- Freeing the struck words that are found to be missing also lets a poem through.
+- The partner takes at most one turn for a command, and only for `keep`, `strike` or `pass`. Apart
+  from those, `free` and `undo`, no command changes a mark.
+- Its turn never changes a word that's already kept or struck.
 - If there was a suggestion before its turn, there's one after.
 - While there's a suggestion and an undecided word, its turn decides at least one word.
-- A suggestion stays on offer after a keep, a strike or a free, if it still suits the marks.
-- Only a kept word is ever said to be in the way.
 
 **Only tested:**
-- Suggestions fit the sentence patterns, and one is found whenever one exists. The search is compared
-  with trying every subset of small pages.
-- Freeing the words that the partner names lets a poem through.
-- Each word is printed in its original position, and what's printed matches the suggestion.
-- The suggestions differ in mood and spacing, on the sample page. Tight marks can leave fewer than
-  three, or several that are alike.
+- `show N` and `choose N` print the poem that was listed under N, with each word in its original
+  position.
+- The advice names every word that's needed, and works when it's typed back as printed.
+- The partner does take its turn when one is due, and says what it did. `undo` takes back one move,
+  and the game ends when every word is decided. Generated games are checked from what they print.
+- A suggestion's mood and spacing are those of its words.
+- The two pages in pages/ get three moods and three spacings with no marks, and with ten choices of
+  kept words. slow/variety.sh, which is run by hand, keeps each of their words in turn. All 296 words
+  that a pattern has room for get three poems in three spacings, and all but one get three moods.
 - Reading the page and the commands, guessing parts of speech, and the patterns themselves.

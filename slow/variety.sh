@@ -1,6 +1,6 @@
 #!/bin/sh
 # Keeps each word of the sample pages in turn, and checks every list of poems that $PROGRAM prints.
-# It takes about a minute, so the gate leaves it out. Run it with PROGRAM=tmp/main slow/variety.sh.
+# It can take over a minute, so the gate leaves it out. To run it: PROGRAM=tmp/main slow/variety.sh
 set -eu
 pages=$(dirname "$0")/../pages
 out=$(mktemp)
