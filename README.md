@@ -74,8 +74,8 @@ crash.
 - Only a kept word is ever found to be in the way. With no suggestion, either some word is in the way
   and freeing all such words lets a poem through, or the unstruck words really hold no sentence.
 - Freeing the struck words that are found to be missing also lets a poem through.
-- The partner takes at most one turn for a command, and only for `keep`, `strike` or `pass`. Apart
-  from those, `free` and `undo`, no command changes a mark.
+- The partner takes at most one turn for a command, and only for `keep`, `strike` or `pass`. Only
+  those three, `free` and `undo` can change a mark.
 - Its turn never changes a word that's already kept or struck.
 - If there was a suggestion before its turn, there's one after.
 - While there's a suggestion and an undecided word, its turn decides at least one word.
