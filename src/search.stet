@@ -126,8 +126,6 @@ fn extend(trails: [Trail], words: [Tagged], word: Size, taste: Taste) -> List<Tr
 
   var best = Map<Place, Trail>()
   for at, trail in trails {
-    invariant is_extending(trails, at, best, words, word)
-
     before = trail.place.state
     for number, guess in words[word].guesses {
       invariant is_extending(trails, at, best, words, word)
