@@ -154,6 +154,11 @@ test "no two poems in a list have the same mood and spacing" {
   }
 }
 
+test "a poem isn't listed again because its words are also elsewhere on the page" {
+  page = Page.new("Rain falls. rain falls. ".repeat(4))
+  expect listed_poems(Session.new(page).greeting()).size == 1
+}
+
 test "show N and choose N print the poem that was last listed under N" {
   page = Page.new(harbour)
   var session = Session.new(page), reply = session.greeting()
