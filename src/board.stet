@@ -6,12 +6,13 @@ import ./suggestions { Offer, Reading, are_varied }
 pub type Board { pub readonly marks: List<Mark>, pub readonly offers: List<Offer>, seed: Int }
   // No offer is ever left over from earlier marks.
   claim every offer in @offers { honors(offer.words, @marks) }
-  claim are_varied(@offers)
 
-// Every offer fits the sentence patterns, and there is one if any poem obeys the marks.
+// The offers fit the sentence patterns and differ from each other, and there is one if any poem
+// obeys the marks.
 pub spec fn Board.is_true_to(self, reading: Reading) -> Bool {
   opaque
   (every offer in @offers { is_poem(offer.words, reading.words) })
+    and are_varied(@offers, reading.words)
     and if has_poem(reading.words, @marks) { not @offers.is_empty() }
 }
 

@@ -30,12 +30,20 @@ pub fn Offer.lines(self) -> List<List<Size>> {
   lines
 }
 
-// There are at most three, and no two have the same words, or the same mood and spacing.
-pub spec fn are_varied(offers: [Offer]) -> Bool {
+// There are at most three, and no two read the same, or have the same mood and spacing.
+pub spec fn are_varied(offers: [Offer], words: [Tagged]) -> Bool {
   offers.size <= 3 and every at, one in offers {
     every other in offers[..at] {
-      one.words != other.words and (one.mood != other.mood or one.spacing != other.spacing)
+      not read_the_same(one.words, other.words, words)
+        and (one.mood != other.mood or one.spacing != other.spacing)
     }
+  }
+}
+
+// Whether two poems are spelled alike, word for word, wherever they stand on the page.
+pub spec fn read_the_same(one: [Size], other: [Size], words: [Tagged]) -> Bool {
+  one.size == other.size and every at in 0..one.size {
+    words.get(one[at])?.spelling == words.get(other[at])?.spelling
   }
 }
 
@@ -67,7 +75,7 @@ pub fn Reading.suggest(self, marks: [Mark], seed: Int, earlier: [Offer] = []) ->
     if honors(offer.words, marks) { result.has(offer) }
   }
 
-  claim if are_varied(earlier) { are_varied(result) }
+  claim if are_varied(earlier, @words) { are_varied(result, @words) }
   claim every offer in result { earlier.has(offer) or is_poem(offer.words, @words) }
   claim if has_poem(@words, marks) { not result.is_empty() }
 

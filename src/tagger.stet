@@ -8,7 +8,13 @@ import ./page { Page, spelling }
 pub data Guess { part: Part, stem: Text, is_doubtful: Bool }
 
 // The likeliest guess comes first. A word that no pattern has a place for has none.
-pub data Tagged { guesses: List<Guess>, sound: Sound, is_known: Bool, is_capitalized: Bool }
+pub data Tagged {
+  spelling: Text,
+  guesses: List<Guess>,
+  sound: Sound,
+  is_known: Bool,
+  is_capitalized: Bool,
+}
 
 // The broad kinds of word that neighbors can tell apart.
 type Kind = thing | quality | action | other
@@ -24,6 +30,7 @@ pub fn tag(page: Page) -> List<Tagged> {
     before = if runs_on(page, index) { tagged[index - 1].guesses.first()?.part } else { none }
     after = if runs_on(page, index + 1) { options[index + 1].first()?.part } else { none }
     tagged.push(Tagged {
+      spelling: spellings[index],
       guesses: ranked(entries, Neighbors { before, after }),
       sound: first_sound(spellings[index]),
       is_known: not lexicon.look_up(spellings[index]).is_empty(),
