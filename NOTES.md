@@ -15,7 +15,7 @@
 5. When the partner says that kept words are in the way, freeing them really does let a poem through, unless it has said that no sentence is left.
 6. The partner never changes a word that's already kept or struck, and never spoils the last poem.
 7. Taking turns always gets us closer to a finished poem.
-8. No two suggestions in a list have the same words, or the same mood and spacing.
+8. No two suggestions in a list read the same, even from different places on the page, or have the same mood and spacing.
 9. The partner looks for three suggestions, each with a mood and a spacing of its own, whether or not words are kept.
 
 ## Other rules

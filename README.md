@@ -68,7 +68,8 @@ crash.
   none of the struck ones. So does every poem that's shown or that ends the game.
 - Every suggestion fits the sentence patterns. If any choice of words fits them and suits the marks,
   there's a suggestion.
-- There are at most three suggestions, and no two have the same words, or the same mood and spacing.
+- There are at most three suggestions. No two are spelled alike, wherever their words stand, and no
+  two are labeled with the same mood and spacing.
 - The poem that's looked up for a number has the words of the suggestion in that place.
 - A suggestion stays on offer after a keep, a strike or a free, if it still suits the marks.
 - Only a kept word is ever found to be in the way. With no suggestion, either some word is in the way

@@ -47,8 +47,14 @@ pub spec fn read_the_same(one: [Size], other: [Size], words: [Tagged]) -> Bool {
   }
 }
 
-fn Offer.is_like(self, other: Offer) -> Bool {
-  @words == other.words or (@mood == other.mood and @spacing == other.spacing)
+fn Offer.is_like(self, other: Offer, words: [Tagged]) -> Bool {
+  @reads_like(other, words) or (@mood == other.mood and @spacing == other.spacing)
+}
+
+fn Offer.reads_like(self, other: Offer, words: [Tagged]) -> Bool {
+  claim result == read_the_same(@words, other.words, words)
+
+  @words.map(word => words[word].spelling) == other.words.map(word => words[word].spelling)
 }
 
 // The page as the partner reads it.
@@ -107,12 +113,12 @@ pub fn Reading.suggest(self, marks: [Mark], seed: Int, earlier: [Offer] = []) ->
 // The draft that adds the most to these offers, or none if each is like one of them.
 fn Reading.most_unlike(self, offers: [Offer], drafts: [Offer]) -> Offer? {
   claim if result is some(best) {
-    drafts.has(best) and every offer in offers { not best.is_like(offer) }
+    drafts.has(best) and every offer in offers { not best.is_like(offer, @words) }
   }
 
   claim if offers.is_empty() and not drafts.is_empty() { result is not none }
 
-  drafts.filter(draft => not offers.any(offer => draft.is_like(offer))).max_by(draft => {
+  drafts.filter(draft => not offers.any(offer => draft.is_like(offer, @words))).max_by(draft => {
     has_new_spacing = offers.all(offer => offer.spacing != draft.spacing)
     (draft.has_new_mood(offers), has_new_spacing, @mood_strength(draft))
   })
