@@ -97,6 +97,10 @@ test "a poem with no word of any mood is called plain" {
   expect offered("We pay them", [Mark.open; 3]) == ["  1. plain, close         We pay them"]
 }
 
+test "a different small word doesn't make a different mood" {
+  expect offers_keeping("My her our the cold mother roars", "cold mother roars").size == 1
+}
+
 test "the same poem isn't offered twice" {
   expect offered("Rain falls", [:open, :open]) == ["  1. still, close         Rain falls"]
 }
