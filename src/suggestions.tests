@@ -101,6 +101,20 @@ test "a different small word doesn't make a different mood" {
   expect offers_keeping("My her our the cold mother roars", "cold mother roars").size == 1
 }
 
+type Sample = my | our | the | cold | warm | mother | ghost | sea | sleeps | roars | weeps
+type Small = List<(Sample, Mark)> where it.size <= 12
+
+test "poems with the same words of feeling have the same mood, in any list" (small: Small) {
+  reading = Reading.new(Page.new(small.map(((sample, _)) => sample.name).join(" ")))
+  marks = small.map(((_, mark)) => mark)
+  var named = Map<List<Mood>, Mood?>()
+  for offer in reading.suggest(marks, 0) + reading.suggest(marks.map(_ => Mark.open), 1) {
+    expect_true_label(offer, reading)
+    feeling = offer.words.filter_map(word => reading.feels[word].mood)
+    expect named.get_or_insert(feeling, offer.mood) == offer.mood
+  }
+}
+
 test "the same poem isn't offered twice" {
   expect offered("Rain falls", [:open, :open]) == ["  1. still, close         Rain falls"]
 }
