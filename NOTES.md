@@ -27,5 +27,5 @@
 - The partner has no turn after `free`, or while no pattern fits. If it has nothing to keep it strikes, and if it has nothing spare to strike it keeps.
 - The game ends by itself when a turn leaves every word decided and the kept words fit a pattern. The program exits once the poem is printed, and `quit` or the end of the input exits without one.
 - A suggestion aims for two sentences, and has more only to reach kept words.
-- A suggestion's mood and spacing are measured from its words. Its mood is the commonest among them, or plain if none has one. It's close if it skips at most 2.5 words between picks on average, and loose up to 5.5, with no gap counted as more than 12.
+- A suggestion's mood and spacing are measured from its words. Its mood is the commonest among them, and in a tie the one that comes first, or plain if none has one. It's close if it skips at most 2.5 words between picks on average, and loose up to 5.5, with no gap counted as more than 12.
 - The same page and the same commands always give the same poems.

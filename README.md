@@ -90,5 +90,5 @@ crash.
 - A suggestion's mood and spacing are those of its words.
 - The two pages in pages/ get three moods and three spacings with no marks, and with ten choices of
   kept words. slow/variety.sh, which is run by hand, keeps each of their words in turn. All 296 words
-  that a pattern has room for get three poems in three spacings, and all but one get three moods.
+  that a pattern has room for get three poems, in three moods and three spacings.
 - Reading the page and the commands, guessing parts of speech, and the patterns themselves.

@@ -34,10 +34,11 @@ pub fn Feel.cost_in(self, mood: Mood) -> Int {
   if @mood == mood { matching_cost } else { @cost }
 }
 
-// The mood that most of these words share, or none if no word has one. `aim` wins a tie.
-pub fn prevailing(feels: [Feel], aim: Mood) -> Mood? {
-  if feels.all(feel => feel.mood is none) { return none }
-  Mood.all.max_by(mood => (feels.count(feel => feel.mood == mood), mood == aim))
+// The mood that most of these words share, or none if no word has one. The earliest wins a tie.
+pub fn prevailing(feels: [Feel]) -> Mood? {
+  found = feels.filter_map(feel => feel.mood)
+  counts = Mood.all.map(mood => found.count(each => each == mood))
+  found.max_by(mood => counts[Int(mood)])
 }
 
 const moods_by_stem: Map<Text, Mood> = Map.of_pairs(Mood.all.flat_map(mood => {

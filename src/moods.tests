@@ -14,11 +14,11 @@ test "a poem wants words of its own mood most, and dull words least" {
   for at in 1..costs.size { expect costs[at - 1] < costs[at] }
 }
 
-test "a poem is named for the mood that it has, whatever was aimed at" {
-  expect prevailing(feels("cold dead rose"), :tender) == :bleak
-  expect prevailing(feels("cold rose"), :tender) == :tender
-  expect prevailing(feels("cold rose"), :bleak) == :bleak
-  expect prevailing(feels("the table"), :bleak) == none
+test "a poem is named for the mood that it has most of, and in a tie for the earliest" {
+  expect prevailing(feels("mother, cold, dead")) == :bleak
+  expect prevailing(feels("cold, mother")) == :bleak
+  expect prevailing(feels("mother, cold")) == :tender
+  expect prevailing(feels("the table")) == none
 }
 
 test "each word of a mood is in the lexicon, and has just that mood" {

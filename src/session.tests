@@ -72,8 +72,8 @@ test "only a poem that's on offer can be chosen" {
 }
 
 test "undo goes back one move at a time" {
-  expect reply_to(["keep sea", "strike moon", "undo"]) == reply_to(["keep sea", "page"])
-  expect reply_to(["keep sea", "strike moon", "undo", "undo"]) == reply_to(["page"])
+  expect reply_to(["keep sea", "strike sea", "undo"]) == reply_to(["keep sea", "page"])
+  expect reply_to(["keep sea", "strike sea", "undo", "undo"]) == reply_to(["page"])
   expect reply_to(["keep sun", "undo"]) == "There's no move to take back."
 }
 

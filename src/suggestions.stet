@@ -68,9 +68,11 @@ pub fn Reading.new(page: Page) -> Reading {
 // Each word's cost varies by less than this, so that asking again finds other poems.
 const whim = 7
 const reuse_cost = 12
-const mood_insistence = 16
 const long_subject = 3
 const most_offers = 3
+
+// How hard a mood is pressed for, each time that the searches so far have missed.
+const mood_insistences = [16, 48]
 
 // Three poems if it can find them, and none if no pattern fits. Any `earlier` offers that still
 // suit the marks stay, so that a poem doesn't slip away from a writer who's working toward it.
@@ -143,15 +145,17 @@ fn Reading.drafts(
   var drafts = List<Offer>()
   for aim in aims {
     wanted = Taste { word_costs: @word_costs(aim, biases), spacing, sentences: 2 }
-    drafts.push(@draft(marks, aim, wanted) else return [])
+    drafts.push(@draft(marks, wanted) else return [])
   }
 
   // Insisting makes for stiffer poems and takes more searches, so it stops as soon as one will do.
-  for aim in aims {
-    if drafts.any(draft => draft.spacing == spacing and draft.has_new_mood(others)) { break }
-    word_costs = @insistent_costs(aim, biases, others)
-    wanted = Taste { word_costs, spacing, sentences: 2, insists_on_spacing: true }
-    drafts.push(@draft(marks, aim, wanted) else return [])
+  for insistence in mood_insistences {
+    for aim in aims {
+      if drafts.any(draft => draft.spacing == spacing and draft.has_new_mood(others)) { break }
+      word_costs = @insistent_costs(aim, insistence, biases, others)
+      wanted = Taste { word_costs, spacing, sentences: 2, insists_on_spacing: true }
+      drafts.push(@draft(marks, wanted) else return [])
+    }
   }
 
   drafts
@@ -162,12 +166,18 @@ fn Reading.word_costs(self, aim: Mood, biases: [Int]) -> List<Int> {
 }
 
 // These costs favor the aim still more, and count against the moods that other offers have.
-fn Reading.insistent_costs(self, aim: Mood, biases: [Int], others: [Offer]) -> List<Int> {
+fn Reading.insistent_costs(
+  self,
+  aim: Mood,
+  insistence: Int,
+  biases: [Int],
+  others: [Offer],
+) -> List<Int> {
   var costs = @word_costs(aim, biases)
   for word, feel in @feels {
     mood = feel.mood else continue
-    if mood == aim { costs[word] -= mood_insistence }
-    if others.any(other => other.mood == mood) { costs[word] += mood_insistence }
+    if mood == aim { costs[word] -= insistence }
+    if others.any(other => other.mood == mood) { costs[word] += insistence }
   }
 
   costs
@@ -200,7 +210,7 @@ fn Reading.moods_to_try(self, others: [Offer], marks: [Mark]) -> List<Mood> {
   unused.filter(mood => left.has(mood)) + unused.filter(mood => not left.has(mood)).first_items(1)
 }
 
-fn Reading.draft(self, marks: [Mark], aim: Mood, wanted: Taste) -> Offer? {
+fn Reading.draft(self, marks: [Mark], wanted: Taste) -> Offer? {
   claim if result is some(offer) { honors(offer.words, marks) and is_poem(offer.words, @words) }
   claim if has_poem(@words, marks) { result is not none }
 
@@ -213,7 +223,7 @@ fn Reading.draft(self, marks: [Mark], aim: Mood, wanted: Taste) -> Offer? {
   Offer {
     words,
     line_sizes: line_sizes(path),
-    mood: moods.prevailing(words.map(word => @feels[word]), aim),
+    mood: moods.prevailing(words.map(word => @feels[word])),
     spacing: spacing_of(words),
   }
 }
