@@ -193,6 +193,13 @@ test "asking for more finds other poems, and leaves the marks alone" {
   }
 }
 
+test "asking for more doesn't bring the same list again, with most of the page undecided" {
+  page = Page.new(bank)
+  var session = Session.new(page)
+  before = listed_poems(session.answer("keep from#4"))
+  expect listed_poems(session.answer("more")) != before
+}
+
 test "the partner strikes after a keep, keeps after a strike, and does both after a pass" {
   (line, keeps, strikes) =
     each(("keep salt", false, true), ("strike salt", true, false), ("pass", true, true))
