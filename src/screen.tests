@@ -17,6 +17,10 @@ pub fn listed_poems(reply: [Text]) -> List<Listed> {
   })
 }
 
+pub fn has_new_poem(before: [Listed], after: [Listed]) -> Bool {
+  after.any(row => before.all(earlier => printed_words(earlier.poem) != printed_words(row.poem)))
+}
+
 // `alone` is written like a listed poem, and `emptied` has the lines between the rules.
 pub data Printed { alone: Text, emptied: List<Text> }
 

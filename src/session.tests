@@ -1,4 +1,4 @@
-import ./screen { advised_commands, listed_poems, printed_poem, printed_words }
+import ./screen { advised_commands, has_new_poem, listed_poems, printed_poem, printed_words }
 
 const prose = "The cold sea, far off,\nremembers the moon."
 
@@ -198,6 +198,24 @@ test "asking for more doesn't bring the same list again, with most of the page u
   var session = Session.new(page)
   before = listed_poems(session.answer("keep from#4"))
   expect listed_poems(session.answer("more")) != before
+}
+
+type PageWord = Int where 0 <= it < 150
+
+test "with any one word kept, asking for more brings a new poem each time" (
+  is_bank: Bool,
+  kept: PageWord,
+) {
+  set_time_limit(120s)
+  page = Page.new(if is_bank { bank } else { harbour })
+  var session = Session.new(page)
+  var before = listed_poems(session.answer("keep {session.names.of_word(kept)}"))
+  if before.is_empty() { return }  // No pattern has room for that word.
+  for _ in 0..2 {
+    after = listed_poems(session.answer("more"))
+    expect has_new_poem(before, after)
+    before = after
+  }
 }
 
 test "the partner strikes after a keep, keeps after a strike, and does both after a pass" {

@@ -1,7 +1,7 @@
 // Plays generated games, and checks each turn against the rules using only what's printed.
 import ./marks { Mark }
 import ./page { Page }
-import ./screen { Listed, advised_commands, listed_poems, printed_words }
+import ./screen { Listed, advised_commands, has_new_poem, listed_poems, printed_words }
 import ./session { Session }
 
 // One word is repeated, so that the advice has to number it. No pattern has a place for "very".
@@ -82,6 +82,11 @@ fn expect_fair_game(steps: [Step]) {
     is_free = step is :mark(:open, _) | :mark_line(:open, _)
     has_turn = is_move and not is_free and not after.poems.is_empty()
     if is_move { history.push(before) } else if step is not :more { expect after == before }
+
+    // Asking for more brings a new poem, or an admission that none was found.
+    if step is :more and not before.poems.is_empty() {
+      expect has_new_poem(before.poems, after.poems) != reply.has("I haven't found any others.")
+    }
 
     // The partner decides a word exactly when it has a turn, and only a word that's undecided.
     expect (after.marks != asked) == (has_turn and asked.has(:open))
