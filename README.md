@@ -91,4 +91,6 @@ crash.
 - The two pages in pages/ get three moods and three spacings with no marks, and with ten choices of
   kept words. slow/variety.sh, which is run by hand, keeps each of their words in turn. All 296 words
   that a pattern has room for get three poems, in three moods and three spacings.
+- `more` brings a new poem, or says that it hasn't found one. With one word kept on those pages it
+  always brings one, which slow/more.sh checks for every word.
 - Reading the page and the commands, guessing parts of speech, and the patterns themselves.

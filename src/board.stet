@@ -23,12 +23,14 @@ pub fn Board.new(reading: Reading, take marks: List<Mark>, seed: Int = 0) -> Boa
   Board { marks, offers, seed }
 }
 
-// Takes a fresh look for poems.
-pub fn Board.reconsider(edit self, reading: Reading) {
+// Looks for other poems than those on offer, and says whether it found any.
+pub fn Board.reconsider(edit self, reading: Reading) -> Bool {
   claim @is_true_to(reading)
 
+  declined = @offers
   @seed += 1
-  @offers = reading.suggest(@marks, @seed)
+  @offers = reading.suggest(@marks, @seed, declined: declined)
+  @offers.any(offer => not declined.any(other => offer.reads_like(other, reading.words)))
 }
 
 pub fn Board.mark(edit self, reading: Reading, words: [Size], mark: Mark) {

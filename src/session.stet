@@ -187,8 +187,9 @@ fn Session.undo(edit self) -> List<Text> {
 }
 
 fn Session.look_again(edit self) -> List<Text> {
-  @board.reconsider(@reading)
-  @advice()
+  has_found_others = @board.reconsider(@reading)
+  if has_found_others or @board.offers.is_empty() { return @advice() }
+  ["I haven't found any others.", ""] + @advice()
 }
 
 fn Session.offered_poem(self, operands: [Str]) -> List<List<Size>>? {

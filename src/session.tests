@@ -200,14 +200,10 @@ test "asking for more doesn't bring the same list again, with most of the page u
   expect listed_poems(session.answer("more")) != before
 }
 
-type PageWord = Int where 0 <= it < 150
-
-test "with any one word kept, asking for more brings a new poem each time" (
-  is_bank: Bool,
-  kept: PageWord,
-) {
-  set_time_limit(120s)
-  page = Page.new(if is_bank { bank } else { harbour })
+// This keeps every tenth word, and slow/more.sh keeps them all.
+test "with one word kept, asking for more brings a new poem each time" {
+  page = Page.new(each(harbour, bank))
+  kept = Size(10 * each(0..15) + 4)
   var session = Session.new(page)
   var before = listed_poems(session.answer("keep {session.names.of_word(kept)}"))
   if before.is_empty() { return }  // No pattern has room for that word.

@@ -51,7 +51,7 @@ fn Offer.is_like(self, other: Offer, words: [Tagged]) -> Bool {
   @reads_like(other, words) or (@mood == other.mood and @spacing == other.spacing)
 }
 
-fn Offer.reads_like(self, other: Offer, words: [Tagged]) -> Bool {
+pub fn Offer.reads_like(self, other: Offer, words: [Tagged]) -> Bool {
   claim result == read_the_same(@words, other.words, words)
 
   @words.map(word => words[word].spelling) == other.words.map(word => words[word].spelling)
@@ -68,6 +68,7 @@ pub fn Reading.new(page: Page) -> Reading {
 // Each word's cost varies by less than this, so that asking again finds other poems.
 const whim = 7
 const reuse_cost = 12
+const declined_cost = 12
 const long_subject = 3
 const most_offers = 3
 
@@ -76,8 +77,14 @@ const mood_insistences = [16, 48]
 
 // Three poems if it can find them, and none if no pattern fits. Any `earlier` offers that still
 // suit the marks stay, so that a poem doesn't slip away from a writer who's working toward it.
-// The same `seed` gives the same poems.
-pub fn Reading.suggest(self, marks: [Mark], seed: Int, earlier: [Offer] = []) -> List<Offer> {
+// New poems lean away from the words of the `declined` ones. The same `seed` gives the same poems.
+pub fn Reading.suggest(
+  self,
+  marks: [Mark],
+  seed: Int,
+  earlier: [Offer] = [],
+  declined: [Offer] = [],
+) -> List<Offer> {
   claim every offer in result { honors(offer.words, marks) }
   claim every offer in earlier {
     if honors(offer.words, marks) { result.has(offer) }
@@ -95,7 +102,7 @@ pub fn Reading.suggest(self, marks: [Mark], seed: Int, earlier: [Offer] = []) ->
     invariant every draft in drafts { honors(draft.words, marks) and is_poem(draft.words, @words) }
 
     if offers.size >= most_offers or offers.any(offer => offer.spacing == spacing) { continue }
-    found = @drafts(offers, marks, spacing, seed)
+    found = @drafts(offers, marks, spacing, @biases(offers, declined, seed))
     if found.is_empty() { break }
     if @most_unlike(offers, found.filter(draft => draft.spacing == spacing)) is some(offer) {
       offers.push(offer)
@@ -135,12 +142,11 @@ fn Reading.drafts(
   others: [Offer],
   marks: [Mark],
   spacing: Spacing,
-  seed: Int,
+  biases: [Int],
 ) -> List<Offer> {
   claim every draft in result { honors(draft.words, marks) and is_poem(draft.words, @words) }
   claim if others.is_empty() and has_poem(@words, marks) { not result.is_empty() }
 
-  biases = @biases(others, seed)
   aims = @moods_to_try(others, marks)
   var drafts = List<Offer>()
   for aim in aims {
@@ -183,8 +189,8 @@ fn Reading.insistent_costs(
   costs
 }
 
-// What each word costs beyond its feel: a whim, and more if another offer has it.
-fn Reading.biases(self, others: [Offer], seed: Int) -> List<Int> {
+// What each word costs beyond its feel: a whim, and more if another offer or a declined one has it.
+fn Reading.biases(self, others: [Offer], declined: [Offer], seed: Int) -> List<Int> {
   var rng = random.new(seed)
   var biases = @words.map(_ => rng.below(whim) - whim / 2)
   for word in others.flat_map(other => other.words) {
@@ -193,6 +199,7 @@ fn Reading.biases(self, others: [Offer], seed: Int) -> List<Int> {
     }
   }
 
+  for word in Set.of(declined.flat_map(offer => offer.words)) { biases[word] += declined_cost }
   biases
 }
 
