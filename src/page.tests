@@ -8,6 +8,12 @@ test "words keep their inner apostrophes and hyphens, and lose other punctuation
   expect words_of(" ... \n\n").is_empty()
 }
 
+test "a word isn't cut at a typeset hyphen, a thousands comma or an unseen mark" {
+  expect words_of("well\u{2011}fed") == ["well\u{2011}fed"]
+  expect words_of("We lost 1,000 boats") == ["We", "lost", "1,000", "boats"]
+  expect words_of("rain fa\u{200e}lls") == ["rain", "falls"]
+}
+
 test "control characters never reach the terminal" {
   expect Page.new("a\u{1b}[2Jb\r\nc\td").lines == ["a [2Jb", "c       d"]
 }
