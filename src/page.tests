@@ -14,6 +14,30 @@ test "a word isn't cut at a typeset hyphen, a thousands comma or an unseen mark"
   expect words_of("rain fa\u{200e}lls") == ["rain", "falls"]
 }
 
+test "whatever stands inside a word keeps it whole, and divides nothing anywhere else" {
+  (start, mark, end) = each(
+    ("well", each("-", "\u{2010}", "\u{2011}"), "fed"),
+    ("don", each("'", "’", "‘", "´"), "t"),
+    ("10", each(",", ".", ":"), "000"),
+  )
+  word = "{start}{mark}{end}"
+  expect words_of("{mark}{word}{mark} {start}{mark}{mark}{end}") == [word, start, end]
+}
+
+expect words_of("sea,sky.Rain:1,a,2") == ["sea", "sky", "Rain", "1", "a", "2"]
+
+test "nothing that's unseen cuts a word or moves one" {
+  for code in 0..=0xe0fff {
+    unseen = Char.of(u32(code)) else continue
+
+    // A zero-width space is meant to divide words.
+    if not unicode.is_default_ignorable(unseen) or unseen == '\u{200b}' { continue }
+    if unicode.char_width(unseen) > 0 { continue }
+    words = Page.new("fa{unseen}lls {unseen}on\tthe{unseen} sea").words
+    expect words.map(word => word.column) == [0, 6, 16, 20]
+  }
+}
+
 test "control characters never reach the terminal" {
   expect Page.new("a\u{1b}[2Jb\r\nc\td").lines == ["a [2Jb", "c       d"]
 }
