@@ -55,7 +55,7 @@ test "the name that the partner gives a word finds that word" {
 // Characters that join their neighbors, change with case, or mean something in a name.
 const awkward: List<Char> = [
   'a', 'A', '1', ' ', '-', '’', '.', '#', '@', 'ℹ', '🌊', '🏽', 'Σ', 'İ', '\u{301}', '\u{200d}',
-  '\u{fe0f}', '\u{20e3}', '\u{ad}', '\u{d4e}',
+  '\u{fe0f}', '\u{20e3}', '\u{ad}', '\u{d4e}', ',', '´',
 ]
 
 fn expect_names_to_work_when_typed(text: Str) {

@@ -9,10 +9,20 @@ pub data Word { text: Text, line: Size, start: Size, column: Size }
 pub type Page { pub readonly lines: List<Text>, pub readonly words: List<Word> }
 
 pub fn Page.new(prose: Str) -> Page {
-  lines = prose.lines().map(line => printable(line))
+  lines = prose.lines().map(line => printable(without_unseen(line)))
   var words = List<Word>()
   for number, line in lines { words.append(words_in(line, number)) }
   Page { lines, words }
+}
+
+// Leaves out marks that take no room and belong to no letter, such as those for direction, so that
+// they neither cut a word nor move one. A zero-width space stays, since it's there to divide words.
+fn without_unseen(line: Str) -> Text {
+  unicode.graphemes(line).filter(letter => letter == "\u{200b}" or not is_unseen(letter)).join("")
+}
+
+fn is_unseen(letter: Str) -> Bool {
+  letter.chars.all(c => unicode.is_default_ignorable(c) and unicode.char_width(c) == 0)
 }
 
 // Turns tabs and control characters into spaces, so that every character has a known width, and
@@ -43,15 +53,21 @@ fn is_word_letter(letter: Str) -> Bool {
     and not letter.chars.any(each => each.is_space() or each is '.' | '#')
 }
 
-// An apostrophe, a hyphen or a soft hyphen is part of a word when it stands between two letters.
-fn is_joiner(letter: Str) -> Bool { letter is "'" | "’" | "-" | "\u{ad}" }
+// Whether a mark is part of the word around it, as in "don't", "well-fed" and "1,000".
+fn joins(before: Str, mark: Str, after: Str) -> Bool {
+  match mark {
+    "'" | "’" | "‘" | "´" | "-" | "\u{2010}" | "\u{2011}" | "\u{ad}" => is_word_letter(after)
+    "," | "." | ":" => before.chars.all(unicode.is_digit) and after.chars.all(unicode.is_digit)
+    else => false
+  }
+}
 
 fn words_in(line: Str, number: Size) -> List<Word> {
   letters = unicode.graphemes(line).list()
   var words = List<Word>(), start = 0, column = 0, is_in_word = false
   for at, letter in letters {
-    joins = is_joiner(letter) and letters.get(at + 1) is some(next) and is_word_letter(next)
-    if is_in_word and (is_word_letter(letter) or joins) {
+    is_joiner = 0 < at < letters.size - 1 and joins(letters[at - 1], letter, letters[at + 1])
+    if is_in_word and (is_word_letter(letter) or is_joiner) {
       words[words.size - 1].text.add(letter)
     } else {
       is_in_word = is_word_letter(letter)

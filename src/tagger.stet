@@ -69,7 +69,7 @@ fn is_capitalized(text: Str) -> Bool {
 }
 
 fn by_ending(word: Str) -> List<Part> {
-  if word.bytes.all(byte => byte.is_digit()) {
+  if word.bytes.all(byte => byte.is_digit() or ",.:".has(byte)) {
     [:determiner(if word == "1" { :singular } else { :plural })]
   } else if ends_in(word, "ly") {
     [:adverb]

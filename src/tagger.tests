@@ -44,6 +44,7 @@ test "the other readings are kept, as doubtful ones" {
     == [false, true, true]
 }
 
+expect best_guesses(each("12", "1,000", "2.5")) == [:determiner(:plural)]
 expect tag(Page.new("very"))[0].guesses.is_empty()
 expect first_sound(each("owl", "hour", "élan", "unimportant")) == :vowel
 expect first_sound(each("sea", "house", "universe", "海")) == :consonant
