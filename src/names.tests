@@ -14,6 +14,17 @@ test "a word is found whatever its case and punctuation" {
   expect find("warm") fails :not_on_page("warm")
 }
 
+// The words that `name` stands for, on a page of this text.
+fn find_in(text: Str, name: Str) -> List<Size> {
+  page = Page.new(text)
+  Names.new(page).find(name, page.words.map(_ => Mark.open), :kept)
+}
+
+test "a word that's plain to see is found when it's typed" {
+  (text, typed) = each(("\u{fb01}re", "fire"), ("donʼt", "don't"), ("“Rain...”", "“Rain...”"))
+  expect find_in(text, typed) == [0]
+}
+
 test "a repeated word needs its number" {
   expect find("sea") fails :ambiguous("sea", [1, 4])
   expect find("sea#2") == [4]
