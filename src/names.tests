@@ -25,6 +25,40 @@ test "a word that's plain to see is found when it's typed" {
   expect find_in(text, typed) == [0]
 }
 
+// How a part of a word may be typeset, and the keys that a writer would press for it.
+table Piece  | printed: Str | keys: Str {
+  letter     | "N"          | "n"
+  ligature   | "\u{fb01}"   | "fi"
+  triple     | "\u{fb04}"   | "ffl"
+  long_s     | "ſ"          | "s"
+  wide       | "ｗ"         | "w"
+  bold       | "𝐁"          | "b"
+  accent     | "e\u{301}"   | "é"
+  curly      | "a’s"        | "a's"
+  turned     | "a‘s"        | "a's"
+  acute      | "a´s"        | "a's"
+  modifier   | "aʼs"        | "a's"
+  hyphen     | "a\u{2010}b" | "a-b"
+  unbroken   | "a\u{2011}b" | "a-b"
+  soft       | "a\u{ad}b"   | "ab"
+  non_joiner | "f\u{200c}l" | "fl"
+  direction  | "a\u{200e}b" | "ab"
+}
+
+type Pieces = List<Piece> where it.size > 0
+
+test "a word is found by its keys, or by a copy of it, however it's typeset" (pieces: Pieces) {
+  printed = pieces.map(piece => piece.printed).join("")
+  expect find_in("a {printed} a", pieces.map(piece => piece.keys).join("")) == [1]
+  expect find_in("a {printed} a", printed) == [1]
+}
+
+test "a word is found when it's copied with any punctuation around it" {
+  before = each("", "\"", "(“", "_", "...", "“...", "[")
+  after = each("", ",", ".”", "...", "...”", "..!", "?...)", "…", "]")
+  expect find_in("a {before}rain{after} a", "{before}rain{after}") == [1]
+}
+
 test "a repeated word needs its number" {
   expect find("sea") fails :ambiguous("sea", [1, 4])
   expect find("sea#2") == [4]
