@@ -23,6 +23,7 @@
 - A word is a run of letters and digits, with any apostrophes or hyphens inside it, and any comma, point or colon between two digits. Poems keep each word's capitals, and have no punctuation.
 - A page that isn't UTF-8 or has no words is refused with exit code 1. A file that can't be read gives 2.
 - The writer can overrule any mark, including the partner's. But striking a stretch or a line goes around kept words.
+- A word is found whatever its capitals and the punctuation around it. A ligature, or a typeset apostrophe or hyphen, can be typed with plain keys.
 - A repeated word needs no number if only one of them is unstruck, or for `free`, if only one is marked. If any name in a command is unclear, the command does nothing.
 - The partner has no turn after `free`, or while no pattern fits. If it has nothing to keep it strikes, and if it has nothing spare to strike it keeps.
 - The game ends by itself when a turn leaves every word decided and the kept words fit a pattern. The program exits once the poem is printed, and `quit` or the end of the input exits without one.

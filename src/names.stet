@@ -35,7 +35,7 @@ pub fn Names.find(self, name: Str, marks: [Mark], wanted: Mark) -> List<Size> {
   (first, last) = name.cut_text("..")
   stretch = if name.strip_prefix("@") is some(lines) {
     @words_on_lines(lines) else fail NameError.no_such_lines(name)
-  } else if last is some(end) and not first.is_empty() and not end.trim_chars(".").is_empty() {
+  } else if last is some(end) and not bare(first).is_empty() and not bare(end).is_empty() {
     from = @find_word(first, marks, wanted)
     to = @find_word(end, marks, wanted)
     if to < from { fail NameError.backwards(name) }
@@ -65,8 +65,7 @@ fn Names.words_on_lines(self, lines: Str) -> List<Size>? {
 fn Names.find_word(self, name: Str, marks: [Mark], wanted: Mark) -> Size {
   // A word can end in a symbol that's attached to its last letter, so the whole name comes first.
   is_exact = @by_spelling.has(spelling(name))
-  bare = if is_exact { name } else { unicode.trim_where(name, unicode.is_punctuation_or_symbol) }
-  (text, number) = bare.cut('#')
+  (text, number) = (if is_exact { name } else { bare(name) }).cut('#')
   twins = @by_spelling.get(spelling(text)) else fail NameError.not_on_page(name)
   if number is some(digits) {
     if digits.to_int() is some(nth) and 1 <= nth <= twins.size { return twins[nth - 1] }
@@ -80,6 +79,8 @@ fn Names.find_word(self, name: Str, marks: [Mark], wanted: Mark) -> Size {
   [only] = choices else fail NameError.ambiguous(name, choices)
   only
 }
+
+fn bare(name: Str) -> Str { unicode.trim_where(name, unicode.is_punctuation_or_symbol) }
 
 pub fn Names.explain(self, problem: NameError) -> List<Text> {
   match problem {

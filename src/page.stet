@@ -55,9 +55,10 @@ fn is_word_letter(letter: Str) -> Bool {
 
 // Whether a mark is part of the word around it, as in "don't", "well-fed" and "1,000".
 fn joins(before: Str, mark: Str, after: Str) -> Bool {
-  match mark {
-    "'" | "’" | "‘" | "´" | "-" | "\u{2010}" | "\u{2011}" | "\u{ad}" => is_word_letter(after)
-    "," | "." | ":" => before.chars.all(unicode.is_digit) and after.chars.all(unicode.is_digit)
+  [c] = mark.char_list() else return false
+  match key_for(c) {
+    '\'' | '-' | '\u{ad}' => is_word_letter(after)
+    ',' | '.' | ':' => before.chars.all(unicode.is_digit) and after.chars.all(unicode.is_digit)
     else => false
   }
 }
@@ -106,7 +107,21 @@ pub fn Page.emptied(self, chosen: [Size]) -> List<Text> {
   lines
 }
 
-// The form in which words are compared, so that "Don’t" is the same as "don't".
+// The form in which words are compared: "Don’t" is the same as "don't", and "ﬁre" as "fire".
 pub fn spelling(text: Str) -> Text {
-  unicode.nfc(unicode.lower(text)).replace("’", "'").replace("\u{ad}", "")
+  var plain = ""
+  for c in text.chars {
+    if not unicode.is_default_ignorable(c) { plain.push_char(key_for(c)) }
+  }
+
+  unicode.nfc(unicode.lower(unicode.nfkc(plain)))
+}
+
+// The key that's pressed for a typeset apostrophe or hyphen.
+fn key_for(c: Char) -> Char {
+  match c {
+    '’' | '‘' | '´' | 'ʼ' => '\''
+    '\u{2010}' | '\u{2011}' => '-'
+    else => c
+  }
 }
