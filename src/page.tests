@@ -42,6 +42,11 @@ test "control characters never reach the terminal" {
   expect Page.new("a\u{1b}[2Jb\r\nc\td").lines == ["a [2Jb", "c       d"]
 }
 
+test "a word stays on its line when the lines don't end in a line feed" {
+  line_end = each("\r", "\u{2028}")
+  expect Page.new("The rain{line_end}falls on").emptied([1, 2]) == ["    rain", "falls"]
+}
+
 test "the emptied page keeps blank lines and indentation" {
   expect Page.new("one two\n\n  three, four\nfive").emptied([1, 3])
     == ["    two", "", "         four", ""]
