@@ -65,7 +65,19 @@ table Sample | text: Str    | width: Int {
   wide       | "海辺"       | 4
 }
 
-type Gap = space | dash | emoji | tab | line_end
+// Everything that Unicode says has to end a line.
+table LineEnd | text: Str {
+  lf          | "\n"
+  cr_lf       | "\r\n"
+  cr          | "\r"
+  line_tab    | "\u{b}"
+  form_feed   | "\u{c}"
+  next_line   | "\u{85}"
+  line        | "\u{2028}"
+  paragraph   | "\u{2029}"
+}
+
+type Gap = space | dash | emoji | tab | line_end(LineEnd)
 
 test "each chosen word stands where it stood, and nothing else is left" (
   pieces: List<(Gap, Sample, Bool)>,
@@ -77,13 +89,13 @@ test "each chosen word stands where it stood, and nothing else is left" (
       :dash => ("—", 1)
       :emoji => ("🌊", 2)
       :tab => ("\t", 8 - column % 8)
-      :line_end => ("\n", 0)
+      :line_end(end) => (end.text, 0)
     }
 
     prose.add(text + sample.text)
-    expected.add(if gap is :line_end { "\n" } else { " ".repeat(width) })
+    expected.add(if gap is :line_end(_) { "\n" } else { " ".repeat(width) })
     expected.add(if is_chosen { sample.text } else { " ".repeat(sample.width) })
-    column = (if gap is :line_end { 0 } else { column + width }) + sample.width
+    column = (if gap is :line_end(_) { 0 } else { column + width }) + sample.width
     if is_chosen { chosen.push(index) }
   }
 
