@@ -19,7 +19,7 @@
 9. The partner looks for three suggestions, each with a mood and a spacing of its own, whether or not words are kept.
 
 ## Other rules
-- Lines are never refilled, so a paragraph that's pasted as one line stays one line. A tab becomes spaces up to the next eighth column, and any other control character becomes one space. Marks that take no room, such as those for direction, are dropped.
+- Lines are never refilled, so a paragraph that's pasted as one line stays one line. Any of Unicode's line ends, including a bare carriage return and a form feed, ends a line. A tab becomes spaces up to the next eighth column, and any other control character becomes one space. Marks that take no room, such as those for direction, are dropped.
 - A word is a run of letters and digits, with any apostrophes or hyphens inside it, and any comma, point or colon between two digits. Poems keep each word's capitals, and have no punctuation.
 - A page that isn't UTF-8 or has no words is refused with exit code 1. A file that can't be read gives 2.
 - The writer can overrule any mark, including the partner's. But striking a stretch or a line goes around kept words.

@@ -9,10 +9,20 @@ pub data Word { text: Text, line: Size, start: Size, column: Size }
 pub type Page { pub readonly lines: List<Text>, pub readonly words: List<Word> }
 
 pub fn Page.new(prose: Str) -> Page {
-  lines = prose.lines().map(line => printable(without_unseen(line)))
+  lines = with_line_feeds(prose).lines().map(line => printable(without_unseen(line)))
   var words = List<Word>()
   for number, line in lines { words.append(words_in(line, number)) }
   Page { lines, words }
+}
+
+// Turns each of Unicode's other line ends into a line feed.
+fn with_line_feeds(prose: Str) -> Text {
+  var plain: Text = prose
+  for line_end in ["\r\n", "\r", "\u{b}", "\u{c}", "\u{85}", "\u{2028}", "\u{2029}"] {
+    plain = plain.replace(line_end, "\n")
+  }
+
+  plain
 }
 
 // Leaves out marks that take no room and belong to no letter, such as those for direction, so that
