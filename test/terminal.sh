@@ -8,15 +8,28 @@ if ! script --version 2>/dev/null | grep -q util-linux; then
   exit 0
 fi
 
-# Types its input at the terminal, and saves the screen in out.
+# Types its input at the terminal. What the program prints goes to out, and its exit code to code.
 on_terminal() {
-  timeout 30 script -qc '"$PROGRAM"; echo "exit $?"' /dev/null > out
+  timeout 30 script -qc '"$PROGRAM" > out 2>&1; echo $? > code' /dev/null > /dev/null
 }
 
-expect_text() {
-  grep -qF -- "$1" out || { echo "expected '$1', but got: $(tail -n 20 out | cut -c -200)"; exit 1; }
+fail() {
+  printf '%s, but it exited with %s after:\n' "$1" "$(cat code)"
+  tail -n 12 out | cut -c -200
+  exit 1
 }
 
-# The game goes on when a paste is ended with Ctrl-D.
-printf 'The cold sea remembers the moon.\n\004keep sea\nquit\n' | on_terminal
-expect_text '[sea]'
+# Whether the game that was just played is the one that the file called page gives.
+is_as_from_file() {
+  printf "$moves" | "$PROGRAM" page > expected
+  [ "$(cat code)" = 0 ] && grep -q 'The poem:' expected && tail -n +2 out | cmp -s - expected
+}
+
+moves='keep sea\ndone\n'
+
+# However a paste is ended, the game is played.
+printf 'The cold sea remembers the moon.' > page
+for ending in '\n.\n' '\n . \n' '\r.\r' '\n\004' '\004\004'; do
+  { cat page; printf "$ending$moves"; } | on_terminal
+  is_as_from_file || fail "expected the file's game after the ending $ending"
+done
