@@ -7,7 +7,7 @@ keeping and striking words until one poem is left.
     stet build
     tmp/main pages/harbour.txt
 
-With no file, paste the prose and end it with a line that has only a full stop.
+With no file, paste the prose and end it with a line that has only a full stop, or with Ctrl-D.
 
 On that page, `keep mother winter`, `strike kept` and `choose 1` end like this:
 

@@ -16,28 +16,36 @@ table Unusable | message: LogLine {
   no_words     | "the page has no words"
 }
 
-// Reads to the end of the input, or to `last_line` if there is one.
-fn read_page(edit input: io.Reader, last_line: Str?) -> Page {
+// Reads up to a line that has only a full stop, or to the end of the input.
+fn read_paste(edit keyboard: io.Reader) -> List<List<u8>> {
+  Console.print("Paste some prose, and end it with a line that has only a full stop.")
+  var lines = List<List<u8>>()
+  while keyboard.read_line() is some(line) {
+    if line.trim() == ".".bytes { return lines }
+    lines.push(line)
+  }
+
+  // A terminal has more to read after Ctrl-D, but only for a new reader.
+  keyboard = io.stdin()
+  lines
+}
+
+fn read_file(path: Path) -> List<List<u8>> {
+  var lines = List<List<u8>>()
+  io.reader(path).each_line(line => lines.push(line))
+  lines
+}
+
+fn page_of(lines: [List<u8>]) -> Page {
   var prose = ""
-  while input.read_line() is some(bytes) {
+  for bytes in lines {
     line = bytes.utf8() else fail Unusable.not_utf8
-    if last_line == line.trim() { break }
     prose.add("{line}\n")
   }
 
   page = Page.new(prose)
   if page.words.is_empty() { fail Unusable.no_words }
   page
-}
-
-fn open_page(file: cli.File?, edit keyboard: io.Reader) -> Page {
-  if file is some(named) {
-    var reader = io.reader(named.path())
-    return read_page(edit reader, none)
-  }
-
-  Console.print("Paste some prose, and end it with a line that has only a full stop.")
-  read_page(edit keyboard, ".")
 }
 
 fn print_reply(lines: [Text]) {
@@ -49,7 +57,13 @@ fn print_reply(lines: [Text]) {
 
 fn run(options: Options) {
   var keyboard = io.stdin()
-  page = open_page(options.file, edit keyboard)
+  lines = if options.file is some(file) {
+    read_file(file.path())
+  } else {
+    read_paste(edit keyboard)
+  }
+
+  page = page_of(lines)
   var session = Session.new(page)
   print_reply(session.greeting())
   while not session.is_over and keyboard.read_line() is some(line) {
