@@ -1,6 +1,6 @@
 #!/bin/sh
-# Pastes into $PROGRAM on a real terminal, since the simulated one has no Ctrl-D. It runs in an
-# empty folder.
+# Pastes into $PROGRAM on a real terminal, since the simulated one has no Ctrl-D and no limit on
+# a line. It runs in an empty folder.
 set -eu
 
 if ! script --version 2>/dev/null | grep -q util-linux; then
@@ -33,3 +33,12 @@ for ending in '\n.\n' '\n . \n' '\r.\r' '\n\004' '\004\004'; do
   { cat page; printf "$ending$moves"; } | on_terminal
   is_as_from_file || fail "expected the file's game after the ending $ending"
 done
+
+is_refused_as_cut() {
+  [ "$(cat code)" = 1 ] && grep -q 'the terminal has cut line 2 short' out
+}
+
+# A paragraph that's too long for the terminal isn't played with its end missing.
+{ echo 'The sea sleeps.'; yes 'Rain falls.' | head -n 500 | tr '\n' ' '; } > page
+{ cat page; printf "\n.\n$moves"; } | on_terminal
+is_refused_as_cut || fail 'expected a long paragraph to be refused'
