@@ -42,3 +42,15 @@ is_refused_as_cut() {
 { echo 'The sea sleeps.'; yes 'Rain falls.' | head -n 500 | tr '\n' ' '; } > page
 { cat page; printf "\n.\n$moves"; } | on_terminal
 is_refused_as_cut || fail 'expected a long paragraph to be refused'
+
+# A line that's under the limit arrives whole. Any other is refused as cut, wherever in a character
+# the cut falls.
+for size in 4093 4094 4095 4096 4097 4098 4099 4100 4101 4102 9000; do
+  { echo 'The sea sleeps.'; printf "%$((size - 6))s海辺" ''; } > page
+  { cat page; printf "\n.\n$moves"; } | on_terminal
+  if [ "$size" -lt 4095 ]; then
+    is_as_from_file || fail "expected a line of $size bytes to arrive whole"
+  else
+    is_refused_as_cut || fail "expected a line of $size bytes to be refused as cut"
+  fi
+done
