@@ -21,7 +21,7 @@
 ## Other rules
 - Lines are never refilled, so a paragraph that's pasted as one line stays one line. Any of Unicode's line ends, including a bare carriage return and a form feed, ends a line. A tab becomes spaces up to the next eighth column, and any other control character becomes one space. Marks that take no room, such as those for direction, are dropped.
 - A word is a run of letters and digits, with any apostrophes or hyphens inside it, and any comma, point or colon between two digits. Poems keep each word's capitals, and have no punctuation.
-- A page that isn't UTF-8 or has no words is refused with exit code 1. A file that can't be read gives 2.
+- A page that isn't UTF-8 or has no words is refused with exit code 1. So is a paste with a line that fills the terminal's limit of 4,095 bytes, since its end may be lost. A file that can't be read gives 2.
 - The writer can overrule any mark, including the partner's. But striking a stretch or a line goes around kept words.
 - A word is found whatever its capitals and the punctuation around it. A ligature, or a typeset apostrophe or hyphen, can be typed with plain keys.
 - A repeated word needs no number if only one of them is unstruck, or for `free`, if only one is marked. If any name in a command is unclear, the command does nothing.

@@ -7,7 +7,8 @@ keeping and striking words until one poem is left.
     stet build
     tmp/main pages/harbour.txt
 
-With no file, paste the prose and end it with a line that has only a full stop, or with Ctrl-D.
+With no file, paste the prose and end it with a line that has only a full stop, or with Ctrl-D. A
+terminal limits the length of a line, to about 700 words on Linux, so give longer paragraphs in a file.
 
 On that page, `keep mother winter`, `strike kept` and `choose 1` end like this:
 

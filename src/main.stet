@@ -1,6 +1,7 @@
 // The terminal's side of the program: it reads lines and prints lines.
 import cli
 import io
+import unix { Terminal }
 import ./page { Page }
 import ./session { Session }
 
@@ -16,9 +17,13 @@ table Unusable | message: LogLine {
   no_words     | "the page has no words"
 }
 
+// Linux's terminal drops whatever is typed past this many bytes of a line, and doesn't say so.
+const terminal_line_limit = 4095
+
+type CutShort { line_number: Int }
+
 // Reads up to a line that has only a full stop, or to the end of the input.
-fn read_paste(edit keyboard: io.Reader) -> List<List<u8>> {
-  Console.print("Paste some prose, and end it with a line that has only a full stop.")
+fn read_to_full_stop(edit keyboard: io.Reader) -> List<List<u8>> {
   var lines = List<List<u8>>()
   while keyboard.read_line() is some(line) {
     if line.trim() == ".".bytes { return lines }
@@ -27,6 +32,18 @@ fn read_paste(edit keyboard: io.Reader) -> List<List<u8>> {
 
   // A terminal has more to read after Ctrl-D, but only for a new reader.
   keyboard = io.stdin()
+  lines
+}
+
+// The whole paste is read before any of it is refused, or the shell would run the rest.
+fn read_paste(edit keyboard: io.Reader) -> List<List<u8>> {
+  Console.print("Paste some prose, and end it with a line that has only a full stop.")
+  lines = read_to_full_stop(edit keyboard)
+  if Terminal.is_terminal(:input)
+      and lines.find_where(line => line.size == terminal_line_limit) is some(at) {
+    fail CutShort { line_number: at + 1 }
+  }
+
   lines
 }
 
@@ -76,6 +93,10 @@ fn main() -> u8 {
   run(options) catch e {
     return match e {
       Unusable(reason) => io.report(1, "comb: {reason.message}")
+      CutShort(cut) => io.report(
+        1,
+        "comb: the terminal has cut line {cut.line_number} short, so give the prose as a file",
+      )
       io.Error(reason) => io.report(2, "comb: {reason}")
     }
   }

@@ -25,6 +25,12 @@ test "a page that can't be used is refused" with scenarios {
   })
 }
 
+test "only a terminal's limit on a line is held against a paste" with scenarios {
+  with_tool(() => {
+    expect run_command("", input: "{"rain falls".pad_end(4095)}\n.\n").exit_code == 0
+  })
+}
+
 test "each line is answered as it's typed, and the program ends with the poem" with scenarios {
   with_tool(() => {
     write_file("longer", "The cold sea, far off, remembers the moon.")

@@ -9,6 +9,7 @@ if ! script --version 2>/dev/null | grep -q util-linux; then
 fi
 
 # Types its input at the terminal. What the program prints goes to out, and its exit code to code.
+# The input has to be under 8 KB, or script itself stalls.
 on_terminal() {
   timeout 30 script -qc '"$PROGRAM" > out 2>&1; echo $? > code' /dev/null > /dev/null
 }
@@ -40,17 +41,18 @@ is_refused_as_cut() {
 
 # A paragraph that's too long for the terminal isn't played with its end missing.
 { echo 'The sea sleeps.'; yes 'Rain falls.' | head -n 500 | tr '\n' ' '; } > page
-{ cat page; printf "\n.\n$moves"; } | on_terminal
+{ cat page; printf '\n.\n'; } | on_terminal
 is_refused_as_cut || fail 'expected a long paragraph to be refused'
 
 # A line that's under the limit arrives whole. Any other is refused as cut, wherever in a character
 # the cut falls.
-for size in 4093 4094 4095 4096 4097 4098 4099 4100 4101 4102 9000; do
+for size in 4093 4094 4095 4096 4097 4098 4099 4100 4101 4102 8000; do
   { echo 'The sea sleeps.'; printf "%$((size - 6))s海辺" ''; } > page
-  { cat page; printf "\n.\n$moves"; } | on_terminal
   if [ "$size" -lt 4095 ]; then
+    { cat page; printf "\n.\n$moves"; } | on_terminal
     is_as_from_file || fail "expected a line of $size bytes to arrive whole"
   else
+    { cat page; printf '\n.\n'; } | on_terminal
     is_refused_as_cut || fail "expected a line of $size bytes to be refused as cut"
   fi
 done
