@@ -160,3 +160,9 @@ expect spacing_of([0, 5, 10]) == :loose
 expect spacing_of([0, 20, 40]) == :scattered
 expect spacing_of([0, 3, 7]) == :close and spacing_of([0, 4, 8]) == :loose
 expect spacing_of([0, 6, 13]) == :loose and spacing_of([0, 7, 14]) == :scattered
+
+fn fits_whole(sentence: Str) -> Bool {
+  not offered(sentence, sentence.words().map(_ => Mark.kept)).is_empty()
+}
+
+expect not fits_whole("we do be afraid")
