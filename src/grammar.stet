@@ -22,7 +22,8 @@ pub type Complement =
   | object         // hold the sea
   | quality        // seem cold
   | description    // be cold, a stone, in the sea, sleeping or broken
-  | infinitive     // can sleep
+  | infinitive     // can sleep, or can be cold
+  | deed           // do sleep, but never "do be"
   | participle     // have slept
   | to_infinitive  // want to sleep
 
@@ -143,11 +144,11 @@ table agrees(form: Form, person: Person) -> Bool {
 }
 
 fn is_auxiliary(complement: Complement) -> Bool {
-  complement is :description | :infinitive | :participle
+  complement is :description | :infinitive | :deed | :participle
 }
 
 // Whether a verb with this complement carries meaning of its own, unlike "can" or "have".
-fn is_main(complement: Complement) -> Bool { complement is not :infinitive | :participle }
+fn is_main(complement: Complement) -> Bool { complement is not :infinitive | :deed | :participle }
 
 fn phrase_for(role: Role) -> State { :phrase(Phrase { role }) }
 
@@ -167,6 +168,7 @@ fn begin_complement(complement: Complement, part: Part, sound: Sound) -> State? 
     (:description, :verb(:gerund, next)) if is_main(next) => after_verb(next)
     (:description, _) => Phrase { role: :object }.next(part, sound)
     (:infinitive, :verb(:base | :be, next)) if is_main(next) => after_verb(next)
+    (:deed, :verb(:base, next)) if is_main(next) => after_verb(next)
     (:participle, :verb(:participle, next)) if is_main(next) => after_verb(next)
     (:to_infinitive, :to) => :after_modifier(:infinitive)
     else => none

@@ -79,10 +79,11 @@ fn small_words() -> List<(Text, Entry)> {
     (:verb(:third, :object), "has"),
     (:verb(:past, :object), "had"),
     (:verb(:gerund, :object), "having"),
-    (:verb(:base, :infinitive), "do don't"),
-    (:verb(:third, :infinitive), "does doesn't"),
-    (:verb(:past, :infinitive), "can could may might must shall should will would did cannot"),
-    (:verb(:past, :infinitive), "can't couldn't mustn't shan't shouldn't won't wouldn't didn't"),
+    (:verb(:base, :deed), "do don't"),
+    (:verb(:third, :deed), "does doesn't"),
+    (:verb(:past, :deed), "did didn't"),
+    (:verb(:past, :infinitive), "can could may might must shall should will would cannot"),
+    (:verb(:past, :infinitive), "can't couldn't mustn't shan't shouldn't won't wouldn't"),
     (:contraction(:description), "i'm you're he's she's it's we're they're that's there's"),
     (:contraction(:infinitive), "i'll you'll he'll she'll it'll we'll they'll let's"),
     (:contraction(:infinitive), "i'd you'd he'd she'd we'd they'd"),

@@ -123,14 +123,14 @@ fn suitability(kind: Kind, neighbors: Neighbors) -> Int {
 }
 
 table suits_after(before: Part, kind: Kind) -> Int {
-  :article(_) or :determiner(_) or :adjective or :of | :action      => -4
-  :article(_) or :determiner(_) or :adjective or :of | :thing       => 1
-  :preposition                   | :thing                           => 2
-  :subject_pronoun(_) or :verb(_, :infinitive) | :action            => 4
-  :verb(_, :participle) or :frequency or :negation or :to | :action => 2
-  :noun(_) or :name or :relative | :action                          => 1
-  :verb(_, :description) or :verb(_, :quality) | :quality           => 2
-  _                              | _                                => 0
+  :article(_) or :determiner(_) or :adjective or :of | :action              => -4
+  :article(_) or :determiner(_) or :adjective or :of | :thing               => 1
+  :preposition                   | :thing                                   => 2
+  :subject_pronoun(_) or :verb(_, :infinitive) or :verb(_, :deed) | :action => 4
+  :verb(_, :participle) or :frequency or :negation or :to | :action         => 2
+  :noun(_) or :name or :relative | :action                                  => 1
+  :verb(_, :description) or :verb(_, :quality) | :quality                   => 2
+  _                              | _                                        => 0
 }
 
 table suits_before(after: Part, kind: Kind) -> Int {

@@ -90,6 +90,7 @@ table pattern_cost(before: State, part: Part) -> Int {
   _                                     | :relative                     => 25
   _                                     | :negation                     => 4
   _                                     | :verb(_, :infinitive)         => 4
+  _                                     | :verb(_, :deed)               => 4
   _                                     | :verb(_, :participle)         => 4
   _                                     | :verb(_, :object)             => 6
   _                                     | :preposition or :to           => 7
