@@ -75,6 +75,8 @@ crash.
 - A suggestion stays on offer after a keep, a strike or a free, if it still suits the marks.
 - Only a kept word is ever found to be in the way. With no suggestion, either some word is in the way
   and freeing all such words lets a poem through, or the unstruck words really hold no sentence.
+- No more words are blamed than have to be: every poem of unstruck words leaves out at least as many
+  kept ones.
 - Freeing the struck words that are found to be missing also lets a poem through.
 - The partner takes at most one turn for a command, and only for `keep`, `strike` or `pass`. Only
   those three, `free` and `undo` can change a mark.

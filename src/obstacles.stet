@@ -1,7 +1,7 @@
 // Works out why no sentence pattern fits.
 import ./marks { Mark, honors, words_marked }
 import ./moods
-import ./paths { Pick, has_poem, is_candidate, is_poem }
+import ./paths { Pick, has_poem, is_candidate, is_poem, skipped }
 import ./search
 import ./tagger { Tagged }
 import ./taste { Taste }
@@ -35,6 +35,13 @@ pub fn find(words: [Tagged], marks: [Mark]) -> Obstacle {
   claim if result.has_sentence { has_poem(words, freeing(result.in_the_way, marks)) }
   claim if result.has_sentence and not has_poem(words, marks) { not result.in_the_way.is_empty() }
 
+  // No word is blamed needlessly: any poem at all leaves out at least as many kept words.
+  claim every path: List<Pick> {
+    if is_candidate(path, words, marks) {
+      result.in_the_way.size <= skipped(path, marks, marks.size)
+    }
+  }
+
   // It only says that no sentence is left if that's so, and then it blames every kept word.
   claim if not result.has_sentence {
     (every path: List<Pick> { not is_candidate(path, words, marks) })
@@ -46,7 +53,7 @@ pub fn find(words: [Tagged], marks: [Mark]) -> Obstacle {
   // Where either of two words could be blamed, these costs put the blame on the duller one.
   costs = words.map(word => moods.feel_of(word).cost)
   nearest = plain_path(words, marks, costs)
-  in_the_way = left_out(marks, nearest else [])
+  in_the_way = nearest.map(path => left_out(marks, path)) else words_marked(marks, :kept)
   Obstacle { in_the_way, has_sentence: nearest is not none, rescuers: rescuers(words, marks) }
 }
 
@@ -73,17 +80,36 @@ fn plain_path(words: [Tagged], marks: [Mark], word_costs: [Int]) -> List<Size>? 
     every path: List<Pick> { not is_candidate(path, words, marks) }
   }
 
+  claim every rival: List<Pick> {
+    if result is some(poem) and is_candidate(rival, words, marks) {
+      count_left_out(marks, poem, marks.size) <= skipped(rival, marks, marks.size)
+    }
+  }
+
   path = try search.best_path(words, marks, Taste { word_costs, spacing: :close, sentences: 1 })
   proof paths.within_by_words(path, marks, marks.size)
   path.map(pick => pick.word)
 }
 
+// How many kept words the path lacks, among the first `end`.
+spec fn count_left_out(marks: [Mark], path: [Size], end: Int) -> Int {
+  range_list(0, end).count(word => marks.get(word) == :kept and not path.any(each => each == word))
+}
+
 fn left_out(marks: [Mark], path: [Size]) -> List<Size> {
+  claim result.size == count_left_out(marks, path, marks.size)
   claim every word in result { word < marks.size and marks[word] == :kept }
   claim every word in 0..marks.size {
     if marks[word] == :kept { result.has(word) != path.has(word) }
   }
 
   used = Set.of(path)
-  words_marked(marks, :kept).filter(word => not used.has(word))
+  var found = List<Size>()
+  for word, mark in marks {
+    invariant found.size == count_left_out(marks, path, word)
+
+    if mark == :kept and not used.has(word) { found.push(word) }
+  }
+
+  found
 }
