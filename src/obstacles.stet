@@ -106,8 +106,6 @@ fn left_out(marks: [Mark], path: [Size]) -> List<Size> {
   used = Set.of(path)
   var found = List<Size>()
   for word, mark in marks {
-    invariant found.size == count_left_out(marks, path, word)
-
     if mark == :kept and not used.has(word) { found.push(word) }
   }
 

@@ -46,6 +46,8 @@ pub fn take_turn(edit board: Board, reading: Reading, plan: Plan) -> Move {
   // The favorite outlasts both halves of the move.
   spec poem = favorite
   board.mark(reading, move.kept, :kept)
+
+  // An offer that was dropped halfway wouldn't come back.
   prove honors(poem.words, board.marks) and board.offers.has(poem)
   board.mark(reading, move.struck, :struck)
   prove honors(poem.words, board.marks) and board.offers.has(poem)
