@@ -8,9 +8,9 @@ keeping and striking words until one poem is left.
     tmp/main pages/harbour.txt
 
 With no file, paste the prose and end it with a line that has only a full stop, or with Ctrl-D. A
-terminal limits the length of a line, to about 700 words on Linux, so give longer paragraphs in a file.
+terminal limits the length of a line, to about 700 words on Linux, so put longer ones in a file.
 
-On that page, `keep mother winter`, `strike kept` and `choose 1` end like this:
+On harbour.txt, `keep mother winter`, `strike kept` and `choose 1` end like this:
 
         my mother tore our sea
 
@@ -52,7 +52,7 @@ in the way, and says what to free.
 The partner looks for three poems, each with its own mood and spacing. If it can't find them, two may
 share a mood or a spacing, but never both, and the list may be shorter. That's usual late in a game,
 on a very short page, or in prose with few words of feeling, and now and then it happens with just a
-word kept. It doesn't mean that no other poem exists, so try `more`.
+few words kept. It doesn't mean that no other poem exists, so try `more`.
 
 Parts of speech are guesses, from about 1,200 common words and from endings and neighbors, so a poem
 can misread a rare word. A turn on a page of 1,500 words takes a second or two, and the time grows in
@@ -60,9 +60,9 @@ step with the page. It can take up to twice as long when a mood or a spacing is 
 
 ## How sure it is
 
-The proofs are about word positions and marks. They take the guessed parts of speech and the patterns
-in src/grammar.stet as given, and stop before anything is turned into text. They don't rule out a
-crash.
+The proofs are about word positions and marks. They take the page's words, their spellings, their
+guessed parts of speech and the patterns in src/grammar.stet as given, and stop before anything is
+turned into text. They don't rule out a crash.
 
 **Proved:**
 - Every suggestion has only words of the page, each once and in order, with all the kept words and
@@ -94,6 +94,8 @@ crash.
 - The two pages in pages/ get three moods and three spacings with no marks, and with ten choices of
   kept words. slow/variety.sh, which is run by hand, keeps each of their words in turn. All 296 words
   that a pattern has room for get three poems, in three moods and three spacings.
-- `more` brings a new poem, or says that it hasn't found one. With one word kept on those pages it
-  always brings one, which slow/more.sh checks for every word.
+- `more` brings a new poem, or says that it hasn't found one. With any one word kept on those pages,
+  the first two requests each bring one, as slow/more.sh checks when it's run.
+- A paste on a real terminal gives the same game as its file, or is refused as cut short. That's
+  tested on Linux alone.
 - Reading the page and the commands, guessing parts of speech, and the patterns themselves.

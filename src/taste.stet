@@ -71,7 +71,7 @@ pub fn Taste.step_cost(self, word: Size, guess: Guess, before: State, sentence: 
     + pattern_cost(before, guess.part)
     + if guess.is_doubtful { doubt_cost } else { 0 }
 
-  // A poem only grows past its sentences to reach a kept word, and never for a pretty one.
+  // Past the poem's sentences even a pretty word is a loss, so only a kept one draws it on.
   if sentence > @sentences { max(cost, 0) + extra_word_cost } else { cost }
 }
 
