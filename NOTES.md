@@ -1,14 +1,8 @@
 # Notes
 
 ## Open questions about the spec
-- **What does the partner do on its turn?** The spec says only that the two "alternate keeping and striking". Here it strikes after you keep, keeps after you strike, and does both when you pass.
-- **Is a poem one sentence?** Here it may be several, so that words kept far apart can still be joined.
-- **What if no kept word is to blame?** If the unstruck words hold no sentence at all, the partner says that first, and then names every kept word, since none has a place.
-- **What if the page or the marks don't yield three moods and three spacings?** Here a suggestion may then share its mood or its spacing with another, but never both, so the list can be short.
-- **Must the finished poem be grammatical?** The partner's suggestions always fit a pattern, but the writer may finish with any kept words.
 - **How much English should the patterns cover?** They have no room for some plain phrases, such as "this darkness", "a mother's hands" or anything with "very", so a word of those is said to be in the way. Wider patterns would block less, and let more nonsense through.
 - **Is "U.S.", or a word that's hyphenated across two lines, one word?** Here each piece is a word, so a poem can use a piece alone. Joining them would also join "sea.The" and "well-/fed".
-- **How small is a small poem?** With kept words far apart, a suggestion can run to four sentences and over thirty words, and one of its sentences may hold no kept word. It could be held to the fewest sentences instead, with less choice of mood.
 
 ## Rules that must always hold
 1. My poem has only words from my page, each used once, in the page's order.
@@ -28,9 +22,12 @@
 - The writer can overrule any mark, including the partner's. But striking a stretch or a line goes around kept words.
 - A word is found whatever its capitals and the punctuation around it. A ligature, or a typeset apostrophe or hyphen, can be typed with plain keys.
 - A repeated word needs no number if only one of them is unstruck, or for `free`, if only one is marked. If any name in a command is unclear, the command does nothing.
-- The partner has no turn after `free`, or while no pattern fits. If it has nothing spare to strike it keeps. Once the suggestion that it's working toward is all kept it strikes, first the spare words and then those of the other suggestions.
+- The partner strikes after you keep, keeps after you strike, and does both when you pass. It has no turn after `free`, or while no pattern fits. If it has nothing spare to strike it keeps. Once the suggestion that it's working toward is all kept it strikes, first the spare words and then those of the other suggestions.
+- If the unstruck words hold no sentence at all, the partner says that first, and then names every kept word, since none has a place.
+- The writer may finish with any kept words, whether or not they fit a pattern.
 - The game ends by itself when a turn leaves every word decided and the kept words fit a pattern. The program exits once the poem is printed, and `quit` or the end of the input exits without one.
-- A suggestion aims for two sentences, and has more only when words are kept.
+- A poem may be several sentences. A suggestion aims for two, and has more only when words are kept. With kept words far apart it can run to four sentences and over thirty words, and one of its sentences may hold no kept word.
+- Three moods and three spacings are sought, and not guaranteed. A suggestion may share its mood or its spacing with another, but never both, so the list can be short.
 - A suggestion's mood and spacing are measured from its words. Its mood is the commonest among them, and in a tie the one that comes first, or plain if none has one. It's close if it skips at most 2.5 words between picks on average, and loose up to 5.5, with no gap counted as more than 12.
 - `more` leans away from the words of the last list. If it still finds no poem that wasn't on that list, it says so.
 - The same page and the same commands always give the same poems.
