@@ -1,4 +1,14 @@
 // Reads a reply back from its printed lines alone, as a writer would.
+import ./page { Page }
+import ./session { Session }
+
+// The reply to the last of these lines, in a new game.
+pub fn last_reply(prose: Str, lines: [Str]) -> List<Text> {
+  page = Page.new(prose)
+  var session = Session.new(page), reply = List<Text>()
+  for line in lines { reply = session.answer(line) }
+  reply
+}
 
 // The words of a poem, with "/" between its lines and "//" between its stanzas.
 pub data Listed { number: Text, mood: Text, spacing: Text, poem: Text }

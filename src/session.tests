@@ -1,14 +1,8 @@
-import ./screen { advised_commands, has_new_poem, listed_poems, printed_poem, printed_words }
+import ./screen { advised_commands, has_new_poem, last_reply, listed_poems, printed_poem, printed_words }
 
 const prose = "The cold sea, far off,\nremembers the moon."
 
-// The reply to the last of these lines.
-fn reply_to(lines: [Str]) -> Text {
-  page = Page.new(prose)
-  var session = Session.new(page), reply = List<Text>()
-  for line in lines { reply = session.answer(line) }
-  reply.join("\n")
-}
+fn reply_to(lines: [Str]) -> Text { last_reply(prose, lines).join("\n") }
 
 test "the page shows what's kept and what's struck" {
   // The partner has no turn while a word is in the way, so these marks are all the writer's.
