@@ -49,6 +49,10 @@ A WORD is spelled as on the page. `she#2` is the second "she", `cold..nets` is a
 `/` ends a line and `//` a stanza. If no sentence pattern fits, the partner names the kept word that's
 in the way, and says what to free.
 
+A word that's hyphenated across two lines is one word, if the second line begins with a small letter.
+It's typed and suggested without that hyphen, and belongs to the line where it begins. The page can't
+tell such a hyphen from one that's part of the word, so "well-" and "fed" become "wellfed".
+
 The partner looks for three poems, each with its own mood and spacing. If it can't find them, two may
 share a mood or a spacing, but never both, and the list may be shorter. That's usual late in a game,
 on a very short page, or in prose with few words of feeling, and now and then it happens with just a

@@ -56,7 +56,7 @@ fn Names.words_on_lines(self, lines: Str) -> List<Size>? {
 
   var found = List<Size>()
   for index, word in @page.words {
-    if from <= word.line + 1 <= to { found.push(index) }
+    if from <= word.line() + 1 <= to { found.push(index) }
   }
 
   found
@@ -98,7 +98,7 @@ fn Names.in_context(self, index: Size) -> Text {
   before = @page.words[..index].last_items(context_words).map(word => word.text)
   after = @page.words[index + 1..].first_items(context_words).map(word => word.text)
   word = @page.words[index]
-  "  {@of_word(index)} on line {word.line + 1}: {(before + ["[{word.text}]"] + after).join(" ")}"
+  "  {@of_word(index)} on line {word.line() + 1}: {(before + ["[{word.text}]"] + after).join(" ")}"
 }
 
 pub fn quoted(typed: Str) -> Text { "\"{printf.replace_control_chars(typed)}\"" }

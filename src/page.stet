@@ -3,17 +3,59 @@ import unicode
 
 const tab_stop = 8
 
-// `line` counts from 0. `start` is a byte offset in that line, and `column` is a screen column.
-pub data Word { text: Text, line: Size, start: Size, column: Size }
+// As much of a word as stands on one line, with the hyphen if the word goes on. `line` counts from
+// 0. `start` is a byte offset in that line, and `column` is a screen column.
+pub data Piece { text: Text, line: Size, start: Size, column: Size }
+
+// `text` is the whole word, without the hyphens that break it across lines.
+pub data Word { text: Text, pieces: List<Piece> } where pieces.size > 0
+
+pub fn Piece.end(self) -> Size { @start + @text.size }
+
+// A word belongs to the line where it begins.
+pub fn Word.line(self) -> Size { @pieces[0].line }
+
+fn Word.last_piece(self) -> read Piece { @pieces[@pieces.size - 1] }
 
 pub type Page { pub readonly lines: List<Text>, pub readonly words: List<Word> }
 
 pub fn Page.new(prose: Str) -> Page {
   lines = with_line_feeds(prose).lines().map(line => printable(without_unseen(line)))
   var words = List<Word>()
-  for number, line in lines { words.append(words_in(line, number)) }
+  for number, line in lines {
+    for piece in pieces_in(line, number) {
+      if edit words.last() is some(word)
+          and breaking_hyphen(lines, word.last_piece(), piece) is some(hyphen) {
+        word.pieces[word.pieces.size - 1].text.add(hyphen)
+        word.pieces.push(piece)
+        word.text.add(piece.text)
+      } else {
+        words.push(Word { text: piece.text, pieces: [piece] })
+      }
+    }
+  }
+
   Page { lines, words }
 }
+
+// The hyphen that makes two pieces one word, if a line ends in a letter and a hyphen and the very
+// next one begins with a small letter.
+fn breaking_hyphen(lines: [Text], before: Piece, after: Piece) -> Text? {
+  if after.line != before.line + 1 { return none }
+  line_end = unicode.split_suffix_where(lines[before.line][before.end()..], is_spacing).0
+  [mark] = unicode.graphemes(line_end).list() else return none
+  is_broken = is_hyphen(mark)
+    and is_letter(try unicode.graphemes(before.text).last())
+    and lines[after.line][..after.start].chars.all(is_spacing)
+    and unicode.is_lower(try after.text.chars.first())
+  if is_broken { mark } else { none }
+}
+
+fn is_spacing(c: Char) -> Bool { c.is_space() or c == '\u{200b}' }
+
+fn is_hyphen(mark: Str) -> Bool { mark.chars.first().map(key_for) is some('-' | '\u{ad}') }
+
+fn is_letter(letter: Str) -> Bool { letter.chars.first() is some(c) and unicode.is_letter(c) }
 
 // Turns each of Unicode's other line ends into a line feed.
 fn with_line_feeds(prose: Str) -> Text {
@@ -73,17 +115,17 @@ fn joins(before: Str, mark: Str, after: Str) -> Bool {
   }
 }
 
-fn words_in(line: Str, number: Size) -> List<Word> {
+fn pieces_in(line: Str, number: Size) -> List<Piece> {
   letters = unicode.graphemes(line).list()
-  var words = List<Word>(), start = 0, column = 0, is_in_word = false
+  var pieces = List<Piece>(), start = 0, column = 0, is_in_word = false
   for at, letter in letters {
     is_joiner = 0 < at < letters.size - 1 and joins(letters[at - 1], letter, letters[at + 1])
     if is_in_word and (is_word_letter(letter) or is_joiner) {
-      words[words.size - 1].text.add(letter)
+      pieces[pieces.size - 1].text.add(letter)
     } else {
       is_in_word = is_word_letter(letter)
       if is_in_word {
-        words.push(Word { text: letter, line: number, start, column })
+        pieces.push(Piece { text: letter, line: number, start, column })
       }
     }
 
@@ -91,27 +133,27 @@ fn words_in(line: Str, number: Size) -> List<Word> {
     column += unicode.display_width(letter)
   }
 
-  words
+  pieces
 }
 
 // The spaces and punctuation between a word and the one before it. A line's end counts as a space.
 pub fn Page.gap_before(self, index: Size) -> Text {
   require 0 < index < @words.size
 
-  previous = @words[index - 1]
-  word = @words[index]
-  end = previous.start + previous.text.size
-  if previous.line == word.line { return @lines[word.line][end..word.start] }
-  "{@lines[previous.line][end..]} {@lines[word.line][..word.start]}"
+  before = @words[index - 1].last_piece()
+  after = @words[index].pieces[0]
+  if before.line == after.line { return @lines[after.line][before.end()..after.start] }
+  "{@lines[before.line][before.end()..]} {@lines[after.line][..after.start]}"
 }
 
 // The page with nothing left on it but the chosen words, which are given in the page's order.
 pub fn Page.emptied(self, chosen: [Size]) -> List<Text> {
   var lines = @lines.map(_ => Text()), widths = @lines.map(_ => 0)
   for index in chosen {
-    word = @words[index]
-    lines[word.line].add(" ".repeat(word.column - widths[word.line]) + word.text)
-    widths[word.line] = word.column + unicode.display_width(word.text)
+    for piece in @words[index].pieces {
+      lines[piece.line].add(" ".repeat(piece.column - widths[piece.line]) + piece.text)
+      widths[piece.line] = piece.column + unicode.display_width(piece.text)
+    }
   }
 
   lines

@@ -34,7 +34,7 @@ test "nothing that's unseen cuts a word or moves one" {
     if not unicode.is_default_ignorable(unseen) or unseen == '\u{200b}' { continue }
     if unicode.char_width(unseen) > 0 { continue }
     words = Page.new("fa{unseen}lls {unseen}on\tthe{unseen} sea").words
-    expect words.map(word => word.column) == [0, 6, 16, 20]
+    expect words.map(word => word.pieces[0].column) == [0, 6, 16, 20]
   }
 }
 
@@ -113,8 +113,8 @@ test "awkward characters never push a word out of its column" (picks: List<u8>) 
   for pick in picks { prose.push_char(awkward[Int(pick) % awkward.size]) }
   page = Page.new(prose)
   _ = page.emptied(List.filled_by(page.words.size, index => Size(index)))
-  for word in page.words {
-    expect page.lines[word.line][word.start..].starts_with(word.text)
-    expect word.column == unicode.display_width(page.lines[word.line][..word.start])
+  for piece in page.words.flat_map(word => word.pieces) {
+    expect page.lines[piece.line][piece.start..].starts_with(piece.text)
+    expect piece.column == unicode.display_width(page.lines[piece.line][..piece.start])
   }
 }

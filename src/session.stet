@@ -215,7 +215,7 @@ fn Session.finish_with_kept_words(edit self) -> List<Text> {
     return ["No word is kept yet. To leave without a poem, type quit."]
   }
 
-  @finish(kept.chunks_by(index => @page.words[index].line).map(line => line.list()))
+  @finish(kept.chunks_by(index => @page.words[index].line()).map(line => line.list()))
 }
 
 fn Session.finish(edit self, poem: [List<Size>]) -> List<Text> {

@@ -1,4 +1,6 @@
-import ./screen { advised_commands, has_new_poem, last_reply, listed_poems, printed_poem, printed_words }
+import ./screen {
+  advised_commands, has_new_poem, last_reply, listed_poems, printed_poem, printed_words,
+}
 
 const prose = "The cold sea, far off,\nremembers the moon."
 

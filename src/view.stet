@@ -10,15 +10,17 @@ const longest_rule = 72
 pub fn marked_page(page: Page, marks: [Mark]) -> List<Text> {
   var lines = page.lines.map(_ => Text()), copied = page.lines.map(_ => 0)
   for index, word in page.words {
-    edit line = lines[word.line]
-    line.add(page.lines[word.line][copied[word.line]..word.start])
-    line.add(match marks[index] {
-      :open => word.text
-      :kept => "[{word.text}]"
-      :struck => "·".repeat(unicode.display_width(word.text))
-    })
+    for piece in word.pieces {
+      edit line = lines[piece.line]
+      line.add(page.lines[piece.line][copied[piece.line]..piece.start])
+      line.add(match marks[index] {
+        :open => piece.text
+        :kept => "[{piece.text}]"
+        :struck => "·".repeat(unicode.display_width(piece.text))
+      })
 
-    copied[word.line] = word.start + word.text.size
+      copied[piece.line] = piece.end()
+    }
   }
 
   digits = "{lines.size}".size
