@@ -3,7 +3,7 @@ import unicode
 import ./marks { Mark, words_marked }
 import ./names { Names }
 import ./page { Page }
-import ./screen { Printed, last_reply, printed_poem }
+import ./screen { Printed, last_reply, listed_poems, printed_poem }
 import ./tagger
 import ./view
 
@@ -149,4 +149,15 @@ test "a broken word is read as if it were whole, and shown as it was set" (words
   })
 
   expect named_lines.flatten() == first_lines
+}
+
+test "initials are one word, which is printed with its stops" {
+  prose = "The U.S. army lost the war at 9 p.m. by the sea.Rain fell."
+  expect not finds(prose, "S") and not finds(prose, "m")
+  expect finds(prose, "sea") and finds(prose, "Rain")
+
+  reply = last_reply(prose, ["keep {each("U.S.", "u.s")}"])
+  expect reply.any(line => line.starts_with("1 | ") and line.contains(" [U.S.] "))
+  listed = listed_poems(reply)
+  expect not listed.is_empty() and listed.all(row => row.poem.words().has("U.S."))
 }
