@@ -161,3 +161,71 @@ test "initials are one word, which is printed with its stops" {
   listed = listed_poems(reply)
   expect not listed.is_empty() and listed.all(row => row.poem.words().has("U.S."))
 }
+
+// What can stand between full stops, with no space.
+table Stopped | text: Str    | is_single_letter: Bool {
+  capital     | "U"          | true
+  small       | "m"          | true
+  accented    | "E\u{301}"   | true
+  word        | "sea"        | false
+  short_word  | "Ph"         | false
+  contraction | "don’t"      | false
+  soft_word   | "ide\u{ad}a" | false
+}
+
+test "each run of single letters with their stops is a word, and no other stop joins anything" (
+  parts: List<Stopped>,
+  has_last_stop: Bool,
+) {
+  var prose = "", expected = List<Text>()
+  stopped = if has_last_stop { parts[..] } else { parts.first_items(max(parts.size - 1, 0)) }
+  for run in stopped.chunks_by(part => part.is_single_letter) {
+    printed = run.map(part => "{part.text}.").join("")
+    prose.add(printed)
+    if run.size >= 2 and run[0].is_single_letter {
+      expected.push(printed)
+    } else {
+      for part in run { expected.push(part.text) }
+    }
+  }
+
+  for part in parts[stopped.size..] {
+    prose.add(part.text)
+    expected.push(part.text)
+  }
+
+  expect Page.new(prose).words.map(word => word.text) == expected
+}
+
+test "initials stay whole inside a longer word, and don't reach over a space" {
+  (prose, expected) = each(
+    ("anti-U.S. U.S.-led U.S.'s 9p.m.", "anti-U.S. U.S.-led U.S.'s 9p.m."),
+    ("('U.S.') U.S...a.m.--U.S.9", "U.S. U.S. a.m. U.S. 9"),
+    ("U. S. U.\nS. U..S.", "U S U S U S"),
+  )
+  expect Page.new(prose).words.map(word => word.text).join(" ") == expected
+}
+
+test "initials are found with or without their last stop, wherever a word can be named" {
+  page = Page.new("The U.S. and the u.s. met at 9 p.m.")
+  stop = each("", ".")
+  cases: List<(Text, List<Size>)> = [
+    (each("P.M{stop}", "(p.m{stop}),", "p.m{stop}..."), [8]),
+    ("U.S{stop}#2", [4]),
+    ("met..p.m{stop}", [5, 6, 7, 8]),
+    ("U.S{stop}#1..and", [1, 2]),
+    ("p.m{stop}..p.m{stop}", [8]),
+  ]
+
+  for (name, expected) in cases {
+    expect Names.new(page).find(name, page.words.map(_ => Mark.open), :kept) == expected
+  }
+}
+
+test "initials name or describe a thing, and take a or an by the name of their first letter" {
+  (prose, fits) = each(
+    (each("The U.S. sleeps", "A U.S. army sleeps", "An F.B.I. man sleeps"), true),
+    (each("U.S. the war", "An U.S. army sleeps", "A F.B.I. man sleeps"), false),
+  )
+  expect last_reply(prose, ["keep @1"]).has("The poem:") == fits
+}
