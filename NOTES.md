@@ -2,7 +2,6 @@
 
 ## Open questions about the spec
 - **How much English should the patterns cover?** They have no room for some plain phrases, such as "this darkness", "a mother's hands" or anything with "very", so a word of those is said to be in the way. Wider patterns would block less, and let more nonsense through.
-- **Is "U.S." one word?** Here each letter is a word, so a poem can use one alone.
 
 ## Rules that must always hold
 1. My poem has only words from my page, each used once, in the page's order.
@@ -14,11 +13,13 @@
 7. Taking turns always gets us closer to a finished poem.
 8. No two suggestions in a list read the same, even from different places on the page, or have the same mood and spacing.
 9. The partner looks for three suggestions, each with a mood and a spacing of its own, whether or not words are kept.
-10. No poem has just a piece of a word that's hyphenated across lines.
+10. No poem has just a piece of a word that's hyphenated across lines, or just some of a set of initials.
 
 ## Other rules
 - Lines are never refilled, so a paragraph that's pasted as one line stays one line. Any of Unicode's line ends, including a bare carriage return and a form feed, ends a line. A tab becomes spaces up to the next eighth column, and any other control character becomes one space. Marks that take no room, such as those for direction, are dropped.
-- A word is a run of letters and digits, with any apostrophes or hyphens inside it, and any comma, point or colon between two digits. Poems keep each word's capitals, and have no punctuation.
+- A word is a run of letters and digits, with any apostrophes or hyphens inside it, and any comma, point or colon between two digits. Poems keep each word's capitals, and have no punctuation but what's part of a word.
+- Two or more single letters, each followed by a full stop, with no space between, are one word. It's printed with its stops, and can be typed with or without the last. "sea.The" is two words, and so are "U.S.Army" and "U.S.A" with no last stop. Like any word, initials can be part of a longer one, as in "anti-U.S.", "U.S.-led" and "U.S.'s".
+- Initials are read as a noun or an adjective, and take "a" or "an" by the name of their first letter.
 - Where a line ends in a letter and a hyphen, typeset and soft ones included, and the very next line begins with a small letter, the pieces are one word, over any number of lines. Spaces at either line's edge don't matter. The word has the spelling, the part of speech and the mood that it would have without that hyphen.
 - Such a word is kept, struck and freed whole. The page in play marks each piece, hyphen and all, as in `[win-]` and `[dow]`, and on the emptied page each piece stands where it stood, with its hyphen. For `@N`, and for the line breaks of `done`, the word belongs to the line where it begins.
 - A page that isn't UTF-8 or has no words is refused with exit code 1. So is a paste with a line that fills the terminal's limit of 4,095 bytes, since its end may be lost. A file that can't be read gives 2.

@@ -52,6 +52,7 @@ in the way, and says what to free.
 A word that's hyphenated across two lines is one word, if the second line begins with a small letter.
 It's typed and suggested without that hyphen, and belongs to the line where it begins. The page can't
 tell such a hyphen from one that's part of the word, so "well-" and "fed" become "wellfed".
+Initials such as "U.S." are one word too, which can be typed with or without its last stop.
 
 The partner looks for three poems, each with its own mood and spacing. If it can't find them, two may
 share a mood or a spacing, but never both, and the list may be shorter. That's usual late in a game,

@@ -17,16 +17,19 @@ pub type NameError =
 pub fn Names.new(page: Page) -> Names {
   var by_spelling = Map<Text, List<Size>>()
   for index, word in page.words {
-    by_spelling.get_or_insert(spelling(word.text), []).push(index)
+    by_spelling.get_or_insert(lookup_key(word.text), []).push(index)
   }
 
   Names { page, by_spelling }
 }
 
+// Initials are found with or without their last stop.
+fn lookup_key(text: Str) -> Text { spelling(text).trim_suffix(".") }
+
 // A name that means this word and no other.
 pub fn Names.of_word(self, index: Size) -> Text {
   text = @page.words[index].text
-  twins = @by_spelling[spelling(text)]
+  twins = @by_spelling[lookup_key(text)]
   if twins.size == 1 { text } else { "{text}#{twins.partition_point(twin => twin <= index)}" }
 }
 
@@ -64,9 +67,9 @@ fn Names.words_on_lines(self, lines: Str) -> List<Size>? {
 
 fn Names.find_word(self, name: Str, marks: [Mark], wanted: Mark) -> Size {
   // A word can end in a symbol that's attached to its last letter, so the whole name comes first.
-  is_exact = @by_spelling.has(spelling(name))
+  is_exact = @by_spelling.has(lookup_key(name))
   (text, number) = (if is_exact { name } else { bare(name) }).cut('#')
-  twins = @by_spelling.get(spelling(text)) else fail NameError.not_on_page(name)
+  twins = @by_spelling.get(lookup_key(text)) else fail NameError.not_on_page(name)
   if number is some(digits) {
     if digits.to_int() is some(nth) and 1 <= nth <= twins.size { return twins[nth - 1] }
     fail NameError.not_on_page(name)

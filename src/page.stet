@@ -44,7 +44,7 @@ fn breaking_hyphen(lines: [Text], before: Piece, after: Piece) -> Text? {
   if after.line != before.line + 1 { return none }
   line_end = unicode.split_suffix_where(lines[before.line][before.end()..], is_spacing).0
   [mark] = unicode.graphemes(line_end).list() else return none
-  is_broken = is_hyphen(mark)
+  is_broken = key_of(mark) is some('-' | '\u{ad}')
     and is_letter(try unicode.graphemes(before.text).last())
     and lines[after.line][..after.start].chars.all(is_spacing)
     and unicode.is_lower(try after.text.chars.first())
@@ -53,7 +53,7 @@ fn breaking_hyphen(lines: [Text], before: Piece, after: Piece) -> Text? {
 
 fn is_spacing(c: Char) -> Bool { c.is_space() or c == '\u{200b}' }
 
-fn is_hyphen(mark: Str) -> Bool { mark.chars.first().map(key_for) is some('-' | '\u{ad}') }
+fn key_of(mark: Str) -> Char? { mark.chars.first().map(key_for) }
 
 fn is_letter(letter: Str) -> Bool { letter.chars.first() is some(c) and unicode.is_letter(c) }
 
@@ -115,12 +115,40 @@ fn joins(before: Str, mark: Str, after: Str) -> Bool {
   }
 }
 
+// Whether this is a letter that's followed by a full stop, and isn't the end of a longer word such
+// as "sea" or "don't".
+fn is_initial(letters: [Str], at: Int) -> Bool {
+  if not (0 <= at < letters.size - 1 and letters[at + 1] == ".") { return false }
+  is_single = match letters[..at] {
+    [.., last] if is_letter(last) => false
+    [.., earlier, last] if key_of(last) is some('\'' | '\u{ad}') => not is_letter(earlier)
+    else => true
+  }
+
+  is_single and is_letter(letters[at]) and is_word_letter(letters[at])
+}
+
+// Whether the letter or mark at `at` goes on with a word that has come as far as the one before.
+fn continues_word(letters: [Str], at: Size) -> Bool {
+  require 0 < at < letters.size
+
+  // It takes two initials to make a word, and only another one can follow them, as in "U.S.A.".
+  if is_initial(letters, at - 1) {
+    return is_initial(letters, at - 3) or is_initial(letters, at + 1)
+  }
+
+  if is_word_letter(letters[at]) {
+    return is_initial(letters, at) or not is_initial(letters, at - 2)
+  }
+
+  at < letters.size - 1 and joins(letters[at - 1], letters[at], letters[at + 1])
+}
+
 fn pieces_in(line: Str, number: Size) -> List<Piece> {
   letters = unicode.graphemes(line).list()
   var pieces = List<Piece>(), start = 0, column = 0, is_in_word = false
   for at, letter in letters {
-    is_joiner = 0 < at < letters.size - 1 and joins(letters[at - 1], letter, letters[at + 1])
-    if is_in_word and (is_word_letter(letter) or is_joiner) {
+    if is_in_word and continues_word(letters, at) {
       pieces[pieces.size - 1].text.add(letter)
     } else {
       is_in_word = is_word_letter(letter)

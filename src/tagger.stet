@@ -51,8 +51,9 @@ fn entries_for(page: Page, index: Size, word: Str) -> List<Entry> {
   if not known.is_empty() or lexicon.unplaceable.has(word) { return known }
 
   text = page.words[index].text
-  opens_sentence =
-    index == 0 or page.gap_before(index).chars.any(c => c is '.' | '!' | '?' | '"' | '“')
+  opens_sentence = index == 0
+    or page.gap_before(index).chars.any(c => c is '.' | '!' | '?' | '"' | '“')
+    or page.words[index - 1].text.ends_with(".")  // The last stop of initials can end a sentence.
   parts: List<Part> = if word.ends_with("'s") {
     [if is_capitalized(text) { :determiner(:either) } else { :adjective }]
   } else if is_capitalized(text) and not opens_sentence {
@@ -71,6 +72,8 @@ fn is_capitalized(text: Str) -> Bool {
 fn by_ending(word: Str) -> List<Part> {
   if word.bytes.all(byte => byte.is_digit() or ",.:".has(byte)) {
     [:determiner(if word == "1" { :singular } else { :plural })]
+  } else if word.ends_with(".") {
+    [:noun(:countable), :adjective]
   } else if ends_in(word, "ly") {
     [:adverb]
   } else if ends_in(word, "ness ity ism ance ence ancy ency hood dom") {
@@ -151,5 +154,7 @@ fn first_sound(word: Str) -> Sound {
     return :consonant
   }
 
-  if unicode.nfd(word).get(0) is some(letter) and "aeiou".has(letter) { :vowel } else { :consonant }
+  // Initials are read by their letters' names, as in "a U.S. army" and "an F.B.I. man".
+  vowels = if word.get(1) == '.' { "aefhilmnorsx" } else { "aeiou" }
+  if unicode.nfd(word).get(0) is some(letter) and vowels.has(letter) { :vowel } else { :consonant }
 }

@@ -48,3 +48,4 @@ expect best_guesses(each("12", "1,000", "2.5")) == [:determiner(:plural)]
 expect tag(Page.new("very"))[0].guesses.is_empty()
 expect first_sound(each("owl", "hour", "élan", "unimportant")) == :vowel
 expect first_sound(each("sea", "house", "universe", "海")) == :consonant
+expect best_guesses("at 9 p.m. Toves")[3] == :noun(:plural)
