@@ -17,3 +17,31 @@ test "this and that go before a noun that isn't counted" {
   expect fits(each("This rain falls", "I remember that silence"))
   expect not fits(each("This hands hold the sea", "These darkness falls"))
 }
+
+// A sentence with this noun phrase in any of the places that one can have.
+fn around(phrase: Str, is_plural: Bool) -> Text {
+  sleeps = if is_plural { "sleep" } else { "sleeps" }
+  each(
+    "{phrase} always {sleeps}",
+    "we bring {phrase}",
+    "we sleep under {phrase}",
+    "under {phrase} we sleep",
+    "we bring the edge of {phrase}",
+  )
+}
+
+// None of these nouns can be read as a verb or an adjective.
+table Thing | noun: Str  | is_plural: Bool | determiners: Str {
+  counted   | "mother"   | false           | "the my a this that each every another"
+  uncounted | "darkness" | false           | "the my this that"
+  several   | "children" | true            | "the my these those many two"
+}
+
+const determiners = "the my a this that each every another these those many two"
+
+test "each determiner goes with just the nouns that English allows, in any place" {
+  determiner = each(determiners.words().list())
+  thing = each(Thing.all)
+  expect fits(around("{determiner} {each("", "tall")} {thing.noun}", thing.is_plural))
+    == thing.determiners.words().has(determiner)
+}
