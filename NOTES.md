@@ -32,6 +32,7 @@
 - The game ends by itself when a turn leaves every word decided and the kept words fit a pattern. The program exits once the poem is printed, and `quit` or the end of the input exits without one.
 - A poem may be several sentences. A suggestion aims for two, and has more only when words are kept. With kept words far apart it can run to four sentences and over thirty words, and one of its sentences may hold no kept word.
 - Three moods and three spacings are sought, and not guaranteed. A suggestion may share its mood or its spacing with another, but never both, so the list can be short.
+- "This" and "that" can go before a noun that isn't counted, as in "that silence".
 - A suggestion's mood and spacing are measured from its words. Its mood is the commonest among them, and in a tie the one that comes first, or plain if none has one. It's close if it skips at most 2.5 words between picks on average, and loose up to 5.5, with no gap counted as more than 12.
 - `more` leans away from the words of the last list. If it still finds no poem that wasn't on that list, it says so.
 - The same page and the same commands always give the same poems.

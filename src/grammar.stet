@@ -9,8 +9,8 @@
 // joined. Subjects agree with their verbs, determiners with their nouns, and "a" or "an" with the
 // next sound.
 
-pub type Person = first | third | other  // I; she or the sea; you, we or they
-pub type Number = singular | plural | either
+pub type Person = first | third | other                    // I; she or the sea; you, we or they
+pub type Number = singular | not_plural | plural | either  // each; this; these; the
 pub type Noun = countable | mass | plural
 pub type Sound = vowel | consonant
 
@@ -214,6 +214,7 @@ fn goes_with(determiner: Number?, noun: Noun) -> Bool {
   number = determiner else return noun != :countable
   match number {
     :singular => noun == :countable
+    :not_plural => noun != :plural
     :plural => noun == :plural
     :either => true
   }

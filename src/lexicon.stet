@@ -55,7 +55,8 @@ fn small_words() -> List<(Text, Entry)> {
     (:article(:consonant), "a"),
     (:article(:vowel), "an"),
     (:determiner(:either), "the my your his her its our their no some any thy"),
-    (:determiner(:singular), "this that each every another one either"),
+    (:determiner(:not_plural), "this that"),
+    (:determiner(:singular), "each every another one either"),
     (:determiner(:plural), "these those many few several both all two three four five six seven"),
     (:determiner(:plural), "eight nine ten eleven twelve twenty thirty forty fifty"),
     (:subject_pronoun(:first), "i"),
