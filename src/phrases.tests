@@ -45,3 +45,8 @@ test "each determiner goes with just the nouns that English allows, in any place
   expect fits(around("{determiner} {each("", "tall")} {thing.noun}", thing.is_plural))
     == thing.determiners.words().has(determiner)
 }
+
+test "a determiner goes with the owner, and the verb with what's owned" {
+  expect fits(each("A mother's hands hold the sea", "An old man's hands hold the sea"))
+  expect not fits("A mother's hands holds the sea")
+}
