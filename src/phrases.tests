@@ -50,3 +50,32 @@ test "a determiner goes with the owner, and the verb with what's owned" {
   expect fits(each("A mother's hands hold the sea", "An old man's hands hold the sea"))
   expect not fits("A mother's hands holds the sea")
 }
+
+test "an owner with its own determiner can own anything, in any place" {
+  owner = each(
+    "a mother's",
+    "an old tall man’s",
+    "every Englishman's",
+    "this darkness's",
+    "two children's",
+    "a mother's son's",
+  )
+  thing = each(Thing.all)
+  expect fits(around("{owner} {each("", "old tall")} {thing.noun}", thing.is_plural))
+}
+
+test "a determiner before an owner goes with the owner, or else with what's owned" {
+  determiner = each(determiners.words().list())
+  (owner, thing) = (each(Thing.all), each(Thing.all))
+  phrase = "{determiner} {owner.noun}'s {thing.noun}"
+
+  // It goes with what's owned in "a children's book".
+  expect fits("{phrase} always {if thing.is_plural { "sleep" } else { "sleeps" }}")
+    == [owner, thing].any(one => one.determiners.words().has(determiner))
+  expect not fits("{phrase} always {if thing.is_plural { "sleeps" } else { "sleep" }}")
+}
+
+test "an owner needs no determiner where an adjective or a name needs none" {
+  expect fits(each("mother's children sleep", "Ishmael's mother sleeps", "the sea is mother's"))
+  expect not fits(each("a mother's sleeps", "an mother's children sleep", "we bring a mother's"))
+}
