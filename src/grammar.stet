@@ -3,7 +3,8 @@
 //   sentence  = [conjunction] [adverb | preposition phrase] clause, or a command
 //   clause    = phrase [of phrase] [adverb] predicate
 //   predicate = verb, what that verb needs, [adverb] [preposition phrase]
-//   phrase    = pronoun | name | [determiner] [adjective [adjective]] noun
+//   phrase    = pronoun | name | [determiner | owner] [adjective [adjective]] noun
+//   owner     = a phrase whose noun ends in 's
 //
 // A phrase after the verb can go on with "of …", and an object with "that …". Clauses can be
 // joined. Subjects agree with their verbs, determiners with their nouns, and "a" or "an" with the
@@ -32,6 +33,7 @@ pub type Part =
   | determiner(Number)
   | adjective
   | noun(Noun)
+  | owner(Noun)  // A noun with 's. It can also stand for an adjective, as in "a children's book".
   | name
   | subject_pronoun(Person)
   | object_pronoun
@@ -49,7 +51,7 @@ pub type Part =
 
 pub fn Part.description(self) -> Str {
   match self {
-    :article(_) | :determiner(_) => "a word that needs a noun"
+    :article(_) | :determiner(_) | :owner(_) => "a word that needs a noun"
     :adjective => "an adjective"
     :noun(_) | :name => "a noun"
     :subject_pronoun(_) | :object_pronoun | :relative => "a pronoun"
@@ -162,7 +164,7 @@ fn after_verb(complement: Complement) -> State {
 
 fn begin_complement(complement: Complement, part: Part, sound: Sound) -> State? {
   match (complement, part) {
-    (:quality | :description, :adjective) => :whole(:modifier)
+    (:quality | :description, :adjective | :owner(_)) => :whole(:modifier)
     (:description, :preposition) => phrase_for(:place)
     (:description, :verb(:participle, :object)) => :whole(:verb)
     (:description, :verb(:gerund, next)) if is_main(next) => after_verb(next)
@@ -194,7 +196,10 @@ fn Phrase.next(self, part: Part, sound: Sound) -> State? {
     :article(next) if is_empty =>
       :phrase(Phrase { role: @role, determiner: :singular, sound: next })
     :determiner(number) if is_empty => :phrase(Phrase { role: @role, determiner: number })
-    :adjective if @adjectives < 2 =>
+    // The words so far go with the owner, which then stands where "her" could.
+    :owner(noun) if goes_with(@determiner, noun) =>
+      :phrase(Phrase { role: @role, determiner: :either })
+    :adjective | :owner(_) if @adjectives < 2 =>
       :phrase(Phrase { ..self, adjectives: @adjectives + 1, sound: none })
     :noun(noun) if goes_with(@determiner, noun) => {
       @role.after_noun(if noun == :plural { :other } else { :third })

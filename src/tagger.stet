@@ -54,8 +54,8 @@ fn entries_for(page: Page, index: Size, word: Str) -> List<Entry> {
   opens_sentence = index == 0
     or page.gap_before(index).chars.any(c => c is '.' | '!' | '?' | '"' | '“')
     or page.words[index - 1].text.ends_with(".")  // The last stop of initials can end a sentence.
-  parts: List<Part> = if word.ends_with("'s") {
-    [if is_capitalized(text) { :determiner(:either) } else { :adjective }]
+  parts: List<Part> = if word.strip_suffix("'s") is some(noun) {
+    if is_capitalized(text) { [Part.determiner(:either)] + as_owner(noun) } else { as_owner(noun) }
   } else if is_capitalized(text) and not opens_sentence {
     [:name]
   } else {
@@ -63,6 +63,15 @@ fn entries_for(page: Page, index: Size, word: Str) -> List<Entry> {
   }
 
   parts.map(part => Entry { stem: word, part })
+}
+
+// The ways to read this word with 's after it. One that isn't known as a noun is taken as counted.
+fn as_owner(word: Str) -> List<Part> {
+  owners = lexicon.look_up(word).filter_map(entry => {
+    if entry.part is :noun(noun) { Part.owner(noun) } else { none }
+  })
+
+  if owners.is_empty() { [:owner(:countable)] } else { owners }
 }
 
 fn is_capitalized(text: Str) -> Bool {
@@ -126,8 +135,8 @@ fn suitability(kind: Kind, neighbors: Neighbors) -> Int {
 }
 
 table suits_after(before: Part, kind: Kind) -> Int {
-  :article(_) or :determiner(_) or :adjective or :of | :action              => -4
-  :article(_) or :determiner(_) or :adjective or :of | :thing               => 1
+  :article(_) or :determiner(_) or :owner(_) or :adjective or :of | :action => -4
+  :article(_) or :determiner(_) or :owner(_) or :adjective or :of | :thing  => 1
   :preposition                   | :thing                                   => 2
   :subject_pronoun(_) or :verb(_, :infinitive) or :verb(_, :deed) | :action => 4
   :verb(_, :participle) or :frequency or :negation or :to | :action         => 2
@@ -137,11 +146,11 @@ table suits_after(before: Part, kind: Kind) -> Int {
 }
 
 table suits_before(after: Part, kind: Kind) -> Int {
-  :noun(_) or :adjective   | :quality                        => 2
+  :noun(_) or :owner(_) or :adjective | :quality             => 2
   :article(_) or :determiner(_) or :object_pronoun | :action => 2
-  :subject_pronoun(:third) | :action                         => 1
-  :of or :verb(_, _)       | :thing                          => 2
-  _                        | _                               => 0
+  :subject_pronoun(:third)            | :action              => 1
+  :of or :verb(_, _)                  | :thing               => 2
+  _                                   | _                    => 0
 }
 
 // The sound that decides between "a" and "an".

@@ -84,8 +84,8 @@ table pattern_cost(before: State, part: Part) -> Int {
   :start                                | :verb(_, _)                   => 16
   :start or :joined                     | :adverb or :preposition       => 10
   :start                                | :conjunction                  => 10
-  :phrase(Phrase { adjectives: 1, .. }) | :adjective                    => 20
-  :phrase(_)                            | :adjective                    => 8
+  :phrase(Phrase { adjectives: 1, .. }) | :adjective or :owner(_)       => 20
+  :phrase(_)                            | :adjective or :owner(_)       => 8
   _                                     | :adverb or :frequency or :of  => 7
   _                                     | :relative                     => 25
   _                                     | :negation                     => 4
