@@ -79,3 +79,15 @@ test "an owner needs no determiner where an adjective or a name needs none" {
   expect fits(each("mother's children sleep", "Ishmael's mother sleeps", "the sea is mother's"))
   expect not fits(each("a mother's sleeps", "an mother's children sleep", "we bring a mother's"))
 }
+
+test "very goes before an adjective, and so and too before one that completes a verb" {
+  expect fits(
+    each(
+      "The sea is very cold",
+      "A very old man sleeps",
+      "The sea is too cold",
+      "The sea seems so cold",
+    )
+  )
+  expect not fits(each("The sea very sleeps", "An very old man sleeps", "The so cold sea sleeps"))
+}
