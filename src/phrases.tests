@@ -91,3 +91,43 @@ test "very goes before an adjective, and so and too before one that completes a 
   )
   expect not fits(each("The sea very sleeps", "An very old man sleeps", "The so cold sea sleeps"))
 }
+
+test "only very strengthens an adjective before a noun, in any place" {
+  degree = each("very", "so", "too")
+  start =
+    each("the {degree} old", "a {degree} old", "an old {degree} tall", "my son's {degree} old")
+  expect fits(around("{start} mother", false)) == (degree == "very")
+  expect fits(around("very old children", true))
+}
+
+test "very, so and too each strengthen an adjective that completes any verb" {
+  start = each("we are", "it is not", "they're never", "she seems", "I want to be", "be")
+  expect fits(
+    "{start} {each("very", "so", "too")} afraid{each("", " under the sea", " and we sleep")}"
+  )
+}
+
+test "very, so and too strengthen nothing but an adjective" {
+  degree = each("very", "so", "too")
+  expect not fits(
+    each(
+      "we are {degree}",
+      "we are {degree} the children",
+      "we are {degree} under the sea",
+      "we are {degree} singing the song",
+      "we are {degree} {degree} afraid",
+      "the sea is {degree} mother's",
+      "we bring {degree} afraid",
+      "we bring {degree} children",
+      "we bring {degree} the old children",
+      "we bring {degree} me",
+      "we bring the {degree} children",
+      "we bring the {degree} mother's children",
+      "we bring the {degree} {degree} old children",
+    )
+  )
+}
+
+test "so and too keep their other uses" {
+  expect fits(each("So cold rain falls", "we sleep so they sing", "we sleep too"))
+}
