@@ -7,7 +7,8 @@
 //   owner     = a phrase whose noun ends in 's
 //
 // A phrase after the verb can go on with "of …", and an object with "that …". Clauses can be
-// joined. Subjects agree with their verbs, determiners with their nouns, and "a" or "an" with the
+// joined. Any adjective can have "very" before it, and one that completes a verb can have "so" or
+// "too". Subjects agree with their verbs, determiners with their nouns, and "a" or "an" with the
 // next sound.
 
 pub type Person = first | third | other                    // I; she or the sea; you, we or they
@@ -32,6 +33,8 @@ pub type Part =
   | article(Sound)
   | determiner(Number)
   | adjective
+  | very
+  | degree  // "So" or "too", before an adjective.
   | noun(Noun)
   | owner(Noun)  // A noun with 's. It can also stand for an adjective, as in "a children's book".
   | name
@@ -56,7 +59,7 @@ pub fn Part.description(self) -> Str {
     :noun(_) | :name => "a noun"
     :subject_pronoun(_) | :object_pronoun | :relative => "a pronoun"
     :verb(_, _) | :contraction(_) => "a verb"
-    :adverb | :frequency | :negation => "an adverb"
+    :adverb | :very | :degree | :frequency | :negation => "an adverb"
     :preposition | :of | :to => "a preposition"
     :conjunction | :subordinator => "a conjunction"
   }
@@ -73,6 +76,7 @@ pub data Phrase {
   determiner: Number? = none,
   adjectives: Adjectives = 0,
   sound: Sound? = none,
+  needs_adjective: Bool = false,
 }
 
 // How a sentence that's already whole has ended so far, which decides how it can go on.
@@ -88,6 +92,7 @@ pub type State =
   | before_verb(Person)
   | after_verb(Complement)
   | after_modifier(Complement)
+  | after_degree
   | whole(Ending)
 
 // The state after one more word, or none if no pattern has such a word there.
@@ -131,6 +136,7 @@ pub fn State.next(self, part: Part, sound: Sound) -> State? {
       else => begin_complement(complement, part, sound)
     }
     :after_modifier(complement) => begin_complement(complement, part, sound)
+    :after_degree => if part == :adjective { :whole(:modifier) } else { none }
     :whole(ending) => go_on(ending, part)
   }
 }
@@ -165,6 +171,7 @@ fn after_verb(complement: Complement) -> State {
 fn begin_complement(complement: Complement, part: Part, sound: Sound) -> State? {
   match (complement, part) {
     (:quality | :description, :adjective | :owner(_)) => :whole(:modifier)
+    (:quality | :description, :very | :degree) => :after_degree
     (:description, :preposition) => phrase_for(:place)
     (:description, :verb(:participle, :object)) => :whole(:verb)
     (:description, :verb(:gerund, next)) if is_main(next) => after_verb(next)
@@ -191,6 +198,7 @@ fn go_on(ending: Ending, part: Part) -> State? {
 
 fn Phrase.next(self, part: Part, sound: Sound) -> State? {
   if @sound is some(needed) and needed != sound { return none }
+  if @needs_adjective and part != :adjective { return none }
   is_empty = @determiner is none and @adjectives == 0
   match part {
     :article(next) if is_empty =>
@@ -200,7 +208,8 @@ fn Phrase.next(self, part: Part, sound: Sound) -> State? {
     :owner(noun) if goes_with(@determiner, noun) =>
       :phrase(Phrase { role: @role, determiner: :either })
     :adjective | :owner(_) if @adjectives < 2 =>
-      :phrase(Phrase { ..self, adjectives: @adjectives + 1, sound: none })
+      :phrase(Phrase { ..self, adjectives: @adjectives + 1, sound: none, needs_adjective: false })
+    :very if @adjectives < 2 => :phrase(Phrase { ..self, sound: none, needs_adjective: true })
     :noun(noun) if goes_with(@determiner, noun) => {
       @role.after_noun(if noun == :plural { :other } else { :third })
     }

@@ -106,6 +106,8 @@ fn small_words() -> List<(Text, Entry)> {
     (:subordinator, "when while where because until till if as although though unless since"),
     (:subordinator, "whenever wherever before after"),
     (:relative, "that which who"),
+    (:very, "very"),
+    (:degree, "so too"),
   ]
 
   groups.flat_map(((part, words)) => uninflected(part, words))
@@ -114,7 +116,7 @@ fn small_words() -> List<(Text, Entry)> {
 // Small words that no pattern has a place for. They're listed so as not to be guessed to be nouns.
 pub const unplaceable: Set<Text> = Set.of(
   """
-    what why how whom whose whether whatever whoever whichever than nor neither very quite rather
+    what why how whom whose whether whatever whoever whichever than nor neither quite rather
     more most less least much such else enough ago per via etc oh ah alas yes thou ye
     """.words()
     .map(word => Text(word))

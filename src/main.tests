@@ -46,9 +46,9 @@ test "each line is answered as it's typed, and the program ends with the poem" w
 
 test "indents, tabs and blank lines hold each word in place, from input to output" with scenarios {
   with_tool(() => {
-    text = "\n   very  cold rain,\r\n\n\tso to speak, falls\n\n"
+    text = "\n   most  cold rain,\r\n\n\tso to speak, falls\n\n"
     write_file("indented", text)
-    moves = "keep very rain falls\ndone\n"
+    moves = "keep most rain falls\ndone\n"
     output = if each(true, false) {
       run_command("indented", input: moves).stdout
     } else {
@@ -58,12 +58,12 @@ test "indents, tabs and blank lines hold each word in place, from input to outpu
     expect output.ends_with("""
       The poem:
 
-          very rain
+          most rain
           falls
 
       --------------------------
 
-         very       rain
+         most       rain
 
                            falls
 

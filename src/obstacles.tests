@@ -11,7 +11,7 @@ test "the word to blame needn't be the last one kept" {
 }
 
 test "two words can be in the way at once" {
-  expect obstacle("very rain falls the", [Mark.kept; 4]).in_the_way == [0, 3]
+  expect obstacle("most rain falls the", [Mark.kept; 4]).in_the_way == [0, 3]
 }
 
 test "a struck word can be what's missing" {
@@ -33,6 +33,7 @@ type Sample =
   | was
   | under
   | of
+  | most
   | very
 
 type Small = List<(Sample, Mark)> where it.size <= 10

@@ -100,6 +100,7 @@ fn best_phrase(poem: [Size], marks: [Mark], reading: Reading) -> List<Size> {
 fn leads_in(word: Size, reading: Reading) -> Bool {
   reading.words[word].guesses[0].part is :article(_)
     | :determiner(_)
+    | :very
     | :preposition
     | :of
     | :to

@@ -24,7 +24,7 @@ test "left to itself, the partner finishes a small poem in a few turns" {
 }
 
 test "told to strike, the partner keeps only if it has no spare word" {
-  (prose, keeps) = each(("rain falls very", false), ("rain falls", true))
+  (prose, keeps) = each(("rain falls most", false), ("rain falls", true))
   reading = Reading.new(Page.new(prose))
   var board = Board.new(reading, reading.words.map(_ => Mark.open))
   move = take_turn(edit board, reading, :strike)
@@ -35,6 +35,8 @@ test "a kept word brings the small words that lead up to it" {
   reading = Reading.new(Page.new("we sat under the fog"))
   expect best_phrase([0, 1, 2, 3, 4], [Mark.open; 5], reading) == [2, 3, 4]
   expect best_phrase([0, 1, 2, 3, 4], [:kept, :kept, :open, :kept, :kept], reading) == [2]
+  expect best_phrase([0, 1, 2, 3], [Mark.open; 4], Reading.new(Page.new("we are very cold")))
+    == [2, 3]
 }
 
 test "the longest stretch is struck first, and words that are already struck don't divide it" {
@@ -58,6 +60,7 @@ type Sample =
   | was
   | under
   | of
+  | most
   | very
 
 type Small = List<(Sample, Mark)> where it.size <= 16

@@ -23,7 +23,7 @@ test "a poem grows by a sentence to reach a kept word" {
 }
 
 test "a path survives a long wait for its next word" {
-  expect path_text("the {"very ".repeat(40)}owl {"very ".repeat(40)}sleeps", []) == "the owl sleeps"
+  expect path_text("the {"most ".repeat(40)}owl {"most ".repeat(40)}sleeps", []) == "the owl sleeps"
 }
 
 // The model tries every reading of the chosen words, and every place to end a sentence.
@@ -51,6 +51,7 @@ type Sample =
   | under
   | of
   | but
+  | most
   | very
 
 type Small = List<(Sample, Mark)> where it.size <= 9

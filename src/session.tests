@@ -14,9 +14,9 @@ test "the page shows what's kept and what's struck" {
 }
 
 test "a struck word leaves as many dots as it had columns" {
-  page = Page.new("café 海辺 very")
+  page = Page.new("café 海辺 most")
   var session = Session.new(page)
-  expect session.answer("Strike café 海辺")[0] == "1 | ···· ···· very"
+  expect session.answer("Strike café 海辺")[0] == "1 | ···· ···· most"
 }
 
 test "a move with an unclear name marks nothing" {
@@ -98,7 +98,7 @@ fn checked_advice(text: Str) -> List<Text> {
 }
 
 test "the advice names every word that's needed, and works when it's typed back" {
-  expect checked_advice("very rain falls very the\nhow") == ["free very#1 very#2 the"]
+  expect checked_advice("most rain falls most the\nhow") == ["free most#1 most#2 the"]
   expect checked_advice("the rain falls under\nthe owl") == ["free under", "free the#2 owl"]
 }
 
@@ -107,15 +107,15 @@ test "advice works for a word that ends in a symbol" {
 }
 
 test "every word that's in the way is named, however many there are" {
-  page = Page.new("very rain how falls why the")
+  page = Page.new("most rain how falls why the")
   var session = Session.new(page)
   unused = "is in the way. None of my sentence patterns uses that word."
   expect session.answer("keep @1")[2..] == [
-    "\"very\" {unused}",
+    "\"most\" {unused}",
     "\"how\" {unused}",
     "\"why\" {unused}",
     "\"the\" is in the way. I read it as a word that needs a noun, and no sentence has room for it there.",
-    "To go on, try: free very how why the",
+    "To go on, try: free most how why the",
   ]
 }
 

@@ -87,6 +87,7 @@ table pattern_cost(before: State, part: Part) -> Int {
   :phrase(Phrase { adjectives: 1, .. }) | :adjective or :owner(_)       => 20
   :phrase(_)                            | :adjective or :owner(_)       => 8
   _                                     | :adverb or :frequency or :of  => 7
+  _                                     | :very or :degree              => 12
   _                                     | :relative                     => 25
   _                                     | :negation                     => 4
   _                                     | :verb(_, :infinitive)         => 4

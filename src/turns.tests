@@ -4,9 +4,9 @@ import ./page { Page }
 import ./screen { Listed, advised_commands, has_new_poem, listed_poems, printed_words }
 import ./session { Session }
 
-// One word is repeated, so that the advice has to number it. No pattern has a place for "very".
+// One word is repeated, so that the advice has to number it. No pattern has a place for "most".
 const prose = """
-  the cold sea remembers a very small lamp
+  the cold sea remembers a most small lamp
   and we sleep under the black wing
   nobody follows my mother through snow
   """
