@@ -131,3 +131,7 @@ test "very, so and too strengthen nothing but an adjective" {
 test "so and too keep their other uses" {
   expect fits(each("So cold rain falls", "we sleep so they sing", "we sleep too"))
 }
+
+test "an adverb can follow an object" {
+  expect fits(each("We hold the sea again", "I saw her again"))
+}
