@@ -135,3 +135,25 @@ test "so and too keep their other uses" {
 test "an adverb can follow an object" {
   expect fits(each("We hold the sea again", "I saw her again"))
 }
+
+test "one adverb can follow any kind of object, and the sentence can go on from there" {
+  start = each("we bring", "bring", "she has brought", "they want to bring")
+  object = each(
+    "the old sea",
+    "darkness",
+    "children",
+    "me",
+    "Ishmael",
+    "the edge of the sea",
+    "the son of Ishmael",
+  )
+  adverb = each("again", "softly")
+  expect fits("{start} {object} {adverb}{each("", " under the moon", " and we sleep")}")
+  expect not fits("{start} {object} {adverb} {each("again", "of the moon", "that sleeps")}")
+}
+
+test "an adverb has no place before an object or within one" {
+  expect not fits(
+    each("we bring again the sea", "we bring the again sea", "we bring the edge of again")
+  )
+}
