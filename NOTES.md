@@ -1,7 +1,7 @@
 # Notes
 
 ## Open questions about the spec
-- **How much English should the patterns cover?** They have no room for some plain phrases, such as "this darkness", "a mother's hands" or anything with "very", so a word of those is said to be in the way. Wider patterns would block less, and let more nonsense through.
+There are none.
 
 ## Rules that must always hold
 1. My poem has only words from my page, each used once, in the page's order.
@@ -35,6 +35,7 @@
 - "This" and "that" can go before a noun that isn't counted, as in "that silence".
 - A determiner can go with an owner that ends in 's, as in "an old man's hands", or with what's owned, as in "a children's book". The verb agrees with what's owned. The apostrophe of "the boys' hands" isn't part of a word, so "boys" is no owner.
 - One "very" can go before any adjective. "So" and "too" can only go before one that completes a verb, as in "is too cold".
+- An adverb that can follow a verb can follow its object instead, as in "We hold the sea again". One such as "never" or "often" only goes before a verb.
 - A suggestion's mood and spacing are measured from its words. Its mood is the commonest among them, and in a tie the one that comes first, or plain if none has one. It's close if it skips at most 2.5 words between picks on average, and loose up to 5.5, with no gap counted as more than 12.
 - `more` leans away from the words of the last list. If it still finds no poem that wasn't on that list, it says so.
 - The same page and the same commands always give the same poems.

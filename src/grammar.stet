@@ -65,8 +65,15 @@ pub fn Part.description(self) -> Str {
   }
 }
 
-// What a noun phrase is for. `source` is the phrase after "of".
-pub type Role = setting | subject | subject_source(Person) | object | place | source
+// What a noun phrase is for. A source is the phrase after "of".
+pub type Role =
+  | setting
+  | subject
+  | subject_source(Person)
+  | object
+  | object_source
+  | place
+  | place_source
 
 type Adjectives = Int where 0 <= it <= 2
 
@@ -80,7 +87,7 @@ pub data Phrase {
 }
 
 // How a sentence that's already whole has ended so far, which decides how it can go on.
-pub type Ending = verb | object(Person) | modifier | place | closed
+pub type Ending = verb | object(Person) | object_pronoun | object_source | modifier | place | closed
 
 pub type State =
   | start
@@ -187,10 +194,11 @@ fn begin_complement(complement: Complement, part: Part, sound: Sound) -> State? 
 fn go_on(ending: Ending, part: Part) -> State? {
   match (ending, part) {
     (_, :conjunction | :subordinator) => :joined
-    (:verb, :adverb) => :whole(:modifier)
-    (:verb | :object(_) | :modifier, :preposition) => phrase_for(:place)
+    (:verb | :object(_) | :object_pronoun | :object_source, :adverb) => :whole(:modifier)
+    (:verb | :object(_) | :object_pronoun | :modifier, :preposition) => phrase_for(:place)
     (:verb, :to) => phrase_for(:place)
-    (:object(_) | :place, :of) => phrase_for(:source)
+    (:object(_), :of) => phrase_for(:object_source)
+    (:place, :of) => phrase_for(:place_source)
     (:object(person), :relative) => :after_subject(person)
     else => none
   }
@@ -241,14 +249,15 @@ fn Role.after_noun(self, person: Person) -> State {
     :place => :whole(:place)
     :setting => :after_setting
     :subject_source(subject) => :after_subject(subject)
-    :source => :whole(:closed)
+    :object_source => :whole(:object_source)
+    :place_source => :whole(:closed)
   }
 }
 
 // Unlike a noun, a pronoun or a name can't go on with "of" or "that".
 fn Role.after_pronoun(self) -> State {
   match self {
-    :object => :whole(:modifier)
+    :object => :whole(:object_pronoun)
     :place => :whole(:closed)
     else => @after_noun(:third)
   }
