@@ -14,6 +14,7 @@ There are none.
 8. No two suggestions in a list read the same, even from different places on the page, or have the same mood and spacing.
 9. The partner looks for three suggestions, each with a mood and a spacing of its own, whether or not words are kept.
 10. No poem has just a piece of a word that's hyphenated across lines, or just some of a set of initials.
+11. The partner never asks for more struck words back than a poem needs: no fewer would make room for all the kept words.
 
 ## Other rules
 - Lines are never refilled, so a paragraph that's pasted as one line stays one line. Any of Unicode's line ends, including a bare carriage return and a form feed, ends a line. A tab becomes spaces up to the next eighth column, and any other control character becomes one space. Marks that take no room, such as those for direction, are dropped.

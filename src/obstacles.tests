@@ -60,6 +60,21 @@ test "whenever nothing is offered, following the partner's advice brings an offe
   }
 }
 
+// Most of the page is struck, so that there's a choice of words to bring back.
+test "no smaller set of struck words would let a poem through" {
+  reading = Reading.new(Page.new("The old sea holds her boat until night falls on us"))
+  var marks = reading.words.map(_ => Mark.struck)
+  marks[each(0..marks.size)] = :kept
+  rescuers = find(reading.words, marks).rescuers
+  expect has_offer(reading, marks, rescuers, :open)
+
+  struck = words_marked(marks, :struck)
+  for bits in 0..(1 << struck.size) {
+    fewer = struck.filter(word => ((bits >> struck.partition_point(each => each < word)) & 1) == 1)
+    if fewer.size == rescuers.size - 1 { expect not has_offer(reading, marks, fewer, :open) }
+  }
+}
+
 fn has_offer(reading: Reading, take marks: List<Mark>, words: [Size], mark: Mark) -> Bool {
   for word in words { marks[word] = mark }
   not reading.suggest(marks, 0).is_empty()

@@ -102,6 +102,13 @@ test "the advice names every word that's needed, and works when it's typed back"
   expect checked_advice("the rain falls under\nthe owl") == ["free under", "free the#2 owl"]
 }
 
+test "the partner asks for three struck words back where three will do" {
+  text = "The sea holds the boat and we wait until night falls on stones."
+  [advice] = advised_commands(last_reply(text, ["strike @1", "keep holds"])) else panic("no advice")
+  expect printed_words(advice)[1..].size == 3
+  expect not listed_poems(last_reply(text, ["strike @1", "keep holds", advice])).is_empty()
+}
+
 test "advice works for a word that ends in a symbol" {
   expect checked_advice("the rain falls under the\nok🏽") == ["free under the#2", "free ok🏽"]
 }
