@@ -19,6 +19,15 @@ test "a struck word can be what's missing" {
     == Obstacle { in_the_way: [0, 1, 3], has_sentence: false, rescuers: [2] }
 }
 
+test "a struck word isn't asked back just because a long poem reads better with it" {
+  prose = "we hold stones that {"hold stones that ".repeat(40)}hold rain"
+  var marks = prose.words().map(_ => Mark.kept)
+  rain = Size(marks.size - 1)
+  marks[3] = :struck
+  marks[rain] = :struck
+  expect obstacle(prose, marks).rescuers == [rain]
+}
+
 type Sample =
   | the
   | a
