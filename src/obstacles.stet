@@ -11,7 +11,7 @@ pub data Obstacle {
   in_the_way: List<Size>,
   // False if the unstruck words hold no sentence at all. Then every kept word is in the way.
   has_sentence: Bool,
-  // Struck words that would make room for all the kept ones, if there are any.
+  // The fewest struck words that would make room for all the kept ones, if there are any.
   rescuers: List<Size>,
 }
 
@@ -25,6 +25,22 @@ spec fn freeing(freed: [Size], marks: [Mark]) -> [Mark] {
   } else {
     marks.get(word) else Mark.open
   })
+}
+
+// The marks as they'd be once every struck word was freed.
+spec fn with_none_struck(marks: [Mark]) -> [Mark] {
+  marks.map(mark => if mark == :struck { Mark.open } else { mark })
+}
+
+// If any poem has all the kept words, freeing these lets one through, and none uses fewer struck
+// words.
+spec fn are_fewest(rescuers: [Size], words: [Tagged], marks: [Mark]) -> Bool {
+  every poem: List<Size> {
+    if is_poem(poem, words) and honors(poem, with_none_struck(marks)) {
+      has_poem(words, freeing(rescuers, marks))
+        and rescuers.size <= poem.count(word => marks.get(word) == :struck)
+    }
+  }
 }
 
 pub fn find(words: [Tagged], marks: [Mark]) -> Obstacle {
@@ -49,6 +65,7 @@ pub fn find(words: [Tagged], marks: [Mark]) -> Obstacle {
   }
 
   claim if not result.rescuers.is_empty() { has_poem(words, freeing(result.rescuers, marks)) }
+  claim are_fewest(result.rescuers, words, marks)
 
   // Where either of two words could be blamed, these costs put the blame on the duller one.
   costs = words.map(word => moods.feel_of(word).cost)
@@ -59,6 +76,7 @@ pub fn find(words: [Tagged], marks: [Mark]) -> Obstacle {
 
 fn rescuers(words: [Tagged], marks: [Mark]) -> List<Size> {
   claim if not result.is_empty() { has_poem(words, freeing(result, marks)) }
+  claim are_fewest(result, words, marks)
 
   unstruck = marks.map(mark => if mark == :struck { Mark.open } else { mark })
   costs = marks.map(mark => if mark == :struck { rescue_cost } else { 0 })
