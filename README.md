@@ -82,7 +82,9 @@ turned into text. They don't rule out a crash.
   and freeing all such words lets a poem through, or the unstruck words really hold no sentence.
 - No more words are blamed than have to be: every poem of unstruck words leaves out at least as many
   kept ones.
-- Freeing the struck words that are found to be missing also lets a poem through.
+- If freeing struck words can make room for all the kept ones, such words are found, and freeing them
+  lets a poem through. They're as few as can be: every poem with all the kept words uses at least as
+  many struck ones.
 - The partner takes at most one turn for a command, and only for `keep`, `strike` or `pass`. Only
   those three, `free` and `undo` can change a mark.
 - Its turn never changes a word that's already kept or struck.

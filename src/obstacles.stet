@@ -1,7 +1,7 @@
 // Works out why no sentence pattern fits.
 import ./marks { Mark, honors, words_marked }
 import ./moods
-import ./paths { Pick, has_poem, is_candidate, is_poem, skipped }
+import ./paths { Pick, has_poem, is_candidate, is_poem, paid_by, skipped, stays_within }
 import ./search
 import ./tagger { Tagged }
 import ./taste { Taste }
@@ -15,8 +15,8 @@ pub data Obstacle {
   rescuers: List<Size>,
 }
 
-// This outweighs any matter of taste, so that few struck words are asked back.
-const rescue_cost = 1000
+// The toll on a struck word. Any toll outweighs all matters of taste, so the fewest are asked back.
+const rescue_cost = 1
 
 // The marks as they'd be once these words were freed.
 spec fn freeing(freed: [Size], marks: [Mark]) -> [Mark] {
@@ -79,15 +79,35 @@ fn rescuers(words: [Tagged], marks: [Mark]) -> List<Size> {
   claim are_fewest(result, words, marks)
 
   unstruck = marks.map(mark => if mark == :struck { Mark.open } else { mark })
-  costs = marks.map(mark => if mark == :struck { rescue_cost } else { 0 })
-  path = plain_path(words, unstruck, costs) else return []
+  tolls = marks.map(mark => Size(if mark == :struck { rescue_cost } else { 0 }))
+  prove unstruck == with_none_struck(marks)
+  prove every rival: List<Pick> {
+    honors(rival.map(pick => pick.word), unstruck)
+      == (stays_within(rival, unstruck, marks.size) and skipped(rival, unstruck, marks.size) == 0)
+  } by {
+    paths.honors_by_path(rival, unstruck)
+  }
+
+  prove every rival: List<Pick> {
+    paid_by(rival, tolls)
+      == rescue_cost * rival.map(pick => pick.word).count(word => marks.get(word) == :struck)
+  }
+
+  path = plain_path(words, unstruck, marks.map(_ => 0), tolls) else return []
   if not left_out(marks, path).is_empty() { return [] }
   struck = path.filter(word => marks[word] == :struck)
   prove honors(path, freeing(struck, marks))
+  prove has_poem(words, freeing(struck, marks))
+  prove path.sum(word => tolls.get(word) else 0) == rescue_cost * struck.size
   struck
 }
 
-fn plain_path(words: [Tagged], marks: [Mark], word_costs: [Int]) -> List<Size>? {
+fn plain_path(
+  words: [Tagged],
+  marks: [Mark],
+  word_costs: [Int],
+  tolls: [Size] = [],
+) -> List<Size>? {
   claim if result is some(poem) {
     is_poem(poem, words)
       and (every word in poem { word < marks.size and marks[word] != :struck })
@@ -101,10 +121,14 @@ fn plain_path(words: [Tagged], marks: [Mark], word_costs: [Int]) -> List<Size>? 
   claim every rival: List<Pick> {
     if result is some(poem) and is_candidate(rival, words, marks) {
       count_left_out(marks, poem, marks.size) <= skipped(rival, marks, marks.size)
+        and if count_left_out(marks, poem, marks.size) == skipped(rival, marks, marks.size) {
+          poem.sum(word => tolls.get(word) else 0) <= paid_by(rival, tolls)
+        }
     }
   }
 
-  path = try search.best_path(words, marks, Taste { word_costs, spacing: :close, sentences: 1 })
+  path =
+    try search.best_path(words, marks, Taste { word_costs, spacing: :close, sentences: 1 }, tolls)
   proof paths.within_by_words(path, marks, marks.size)
   path.map(pick => pick.word)
 }

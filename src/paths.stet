@@ -58,6 +58,11 @@ pub spec fn skipped(path: [Pick], marks: [Mark], end: Int) -> Int {
     .count(word => marks.get(word) == :kept and not path.any(pick => pick.word == word))
 }
 
+// The sum of the tolls on the path's words.
+pub spec fn paid_by(path: [Pick], tolls: [Size]) -> Int {
+  path.sum(pick => tolls.get(pick.word) else 0)
+}
+
 // A path of whole sentences with no struck word. It may leave out kept ones.
 pub spec fn is_candidate(path: [Pick], words: [Tagged], marks: [Mark]) -> Bool {
   fits(path, words) and stays_within(path, marks, marks.size)

@@ -7,7 +7,7 @@ part proofs/search
 
 import ./grammar { Part, State }
 import ./marks { Mark }
-import ./paths { Pick, goes_on, is_candidate, skipped, state_after, stays_within }
+import ./paths { Pick, goes_on, is_candidate, paid_by, skipped, state_after, stays_within }
 import ./tagger { Guess, Tagged }
 import ./taste { Taste, capital_cost, repeat_cost, repeat_reach, wide_gap }
 
@@ -18,46 +18,57 @@ data Place { state: State, sentences: Size }
 // Paths share their beginnings. `guess` is a position in the word's guesses.
 data Link { word: Size, guess: Size, before: State, previous: Frozen<Link>? }
 
-// A path so far. `missed` is how many kept words it has gone past.
-data Trail { place: Place, last: Frozen<Link>? = none, missed: Size = 0, cost: Int = 0 }
+// A path so far. `missed` is how many kept words it has gone past, and `paid` is its tolls.
+data Trail {
+  place: Place,
+  last: Frozen<Link>? = none,
+  missed: Size = 0,
+  paid: Int = 0,
+  cost: Int = 0,
+}
 
 // The best path of whole sentences that has no struck word, or none if there's no such path.
-// It has as many of the kept words as any path can, which may not be all of them.
-pub fn best_path(words: [Tagged], marks: [Mark], taste: Taste) -> List<Pick>? {
+// It has as many of the kept words as any path can, which may not be all of them. Among those
+// paths it pays the least in `tolls`, if the words have any, and only then does taste decide.
+pub fn best_path(words: [Tagged], marks: [Mark], taste: Taste, tolls: [Size] = []) -> List<Pick>? {
   claim if result is some(path) { is_candidate(path, words, marks) }
   claim every rival: List<Pick> {
     if is_candidate(rival, words, marks) {
-      result is some(path) and skipped(path, marks, marks.size) <= skipped(rival, marks, marks.size)
+      result is some(path)
+        and skipped(path, marks, marks.size) <= skipped(rival, marks, marks.size)
+        and if skipped(path, marks, marks.size) == skipped(rival, marks, marks.size) {
+          paid_by(path, tolls) <= paid_by(rival, tolls)
+        }
     }
   }
 
   var trails: List<Trail> = [Trail { place: Place { state: :start, sentences: 1 } }]
   for word, mark in marks {
     // Each trail is a real path through the words so far.
-    invariant every trail in trails { is_sound(trail, words, marks, word) }
+    invariant every trail in trails { is_sound(trail, words, marks, tolls, word) }
 
-    // Each real path has a trail in the same state that has missed no more kept words.
-    invariant is_complete(trails, words, marks, word)
+    // Each real path has a trail in the same state that's as good in kept words and tolls.
+    invariant is_complete(trails, words, marks, tolls, word)
 
     if mark == :struck { continue }
 
     spec before = trails
     arrived = arrivals(trails, word, taste)
-    extended = extend(arrived, words, word, taste)
+    extended = extend(arrived, words, word, tolls.get(word) else 0, taste)
     if mark == :kept {
       for edit trail in trails { trail.missed += 1 }
     }
 
     spec passed = trails
     waiting = without_outdone(trails, word)
-    proof stay_sound(before, passed, waiting, arrived, extended, words, marks, word)
-    proof stay_complete(before, passed, waiting, arrived, extended, words, marks, word)
+    proof stay_sound(before, passed, waiting, arrived, extended, words, marks, tolls, word)
+    proof stay_complete(before, passed, waiting, arrived, extended, words, marks, tolls, word)
     trails = waiting + extended
   }
 
   finished = trails.filter(trail => trail.place.state is :whole(_))
   best = try finished.min_by(trail => {
-    (trail.missed, trail.cost + taste.ending_cost(trail.place.sentences))
+    (trail.missed, trail.paid, trail.cost + taste.ending_cost(trail.place.sentences))
   })
 
   best.picks(words)
@@ -68,11 +79,15 @@ fn enter(edit best: Map<Place, Trail>, trail: Trail) {
   proved require is_by_place(best)
   claim is_by_place(best)
   claim every each in best.values() { each == trail or (old best).values().has(each) }
-  claim covers(best.values(), trail.place.state, trail.missed)
-  claim every each in (old best).values() { covers(best.values(), each.place.state, each.missed) }
+  claim covers(best.values(), trail.place.state, trail.missed, trail.paid)
+  claim every each in (old best).values() {
+    covers(best.values(), each.place.state, each.missed, each.paid)
+  }
 
   edit rival = best.get_or_insert(trail.place, trail)
-  if (trail.missed, trail.cost) < (rival.missed, rival.cost) { rival = trail }
+  if (trail.missed, trail.paid, trail.cost) < (rival.missed, rival.paid, rival.cost) {
+    rival = trail
+  }
 }
 
 // How many of the page's words lie between the end of the trail and this word.
@@ -121,17 +136,17 @@ fn Place.next_sentence(self, state: State, taste: Taste) -> Place {
 }
 
 // The best trails that end with this word, one for each place that it can lead to.
-fn extend(trails: [Trail], words: [Tagged], word: Size, taste: Taste) -> List<Trail> {
-  claim are_extensions(trails, result, words, word)
+fn extend(trails: [Trail], words: [Tagged], word: Size, toll: Size, taste: Taste) -> List<Trail> {
+  claim are_extensions(trails, result, words, word, toll)
 
   var best = Map<Place, Trail>()
   for at, trail in trails {
     before = trail.place.state
     for number, guess in words[word].guesses {
-      invariant is_extending(trails, at, best, words, word)
+      invariant is_extending(trails, at, best, words, word, toll)
       invariant every each in words[word].guesses[..number] {
         if before.next(each.part, words[word].sound) is some(next) {
-          covers(best.values(), next, trail.missed)
+          covers(best.values(), next, trail.missed, trail.paid + toll)
         }
       }
 
@@ -147,7 +162,7 @@ fn extend(trails: [Trail], words: [Tagged], word: Size, taste: Taste) -> List<Tr
         + (if words[word].is_capitalized { capital_cost(before, guess.part) } else { 0 })
         + if repeats(trail.last, words, guess, repeat_reach) { repeat_cost(guess.part) } else { 0 }
       last = Frozen.of(Link { word, guess: number, before, previous: trail.last })
-      enter(edit best, Trail { place, last, missed: trail.missed, cost })
+      enter(edit best, Trail { place, last, missed: trail.missed, paid: trail.paid + toll, cost })
     }
   }
 
