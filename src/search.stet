@@ -53,7 +53,7 @@ pub fn best_path(words: [Tagged], marks: [Mark], taste: Taste, tolls: [Size] = [
     if mark == :struck { continue }
 
     spec before = trails
-    arrived = arrivals(trails, word, taste)
+    arrived = arrivals(trails, words, word, taste)
     extended = extend(arrived, words, word, tolls.get(word) else 0, taste)
     if mark == :kept {
       for edit trail in trails { trail.missed += 1 }
@@ -113,12 +113,21 @@ fn without_outdone(trails: [Trail], word: Size) -> List<Trail> {
 }
 
 // The best way to reach this word in each place, either within a sentence or to begin a new one.
-fn arrivals(trails: [Trail], word: Size, taste: Taste) -> List<Trail> {
-  claim are_arrivals(trails, result)
+// Most places have no room for a given word, and leaving those out saves much of the search's time.
+fn arrivals(trails: [Trail], words: [Tagged], word: Size, taste: Taste) -> List<Trail> {
+  claim are_arrivals(trails, result, words, word)
 
   var best = Map<Place, Trail>()
   for at, trail in trails {
-    invariant every each in trails[..at] { has_arrived(each, best.values()) }
+    invariant every each in best.values() {
+      any earlier in trails { arrives_as(earlier, each) }
+    }
+
+    invariant every each in trails[..at] { has_arrived(each, best.values(), words, word) }
+
+    if trail.place.state is not :whole(_) and not has_room(trail.place.state, words[word]) {
+      continue
+    }
 
     gap_cost = trail.gap_to(word).map(gap => taste.gap_cost(gap, trail.place.state)) else 0
     arrived = Trail { ..trail, cost: trail.cost + gap_cost }
@@ -129,6 +138,10 @@ fn arrivals(trails: [Trail], word: Size, taste: Taste) -> List<Trail> {
   }
 
   best.values()
+}
+
+fn has_room(state: State, word: Tagged) -> Bool {
+  word.guesses.any(guess => state.next(guess.part, word.sound) is not none)
 }
 
 fn Place.next_sentence(self, state: State, taste: Taste) -> Place {

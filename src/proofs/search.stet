@@ -68,16 +68,20 @@ spec fn extends_to(trail: Trail, longer: Trail, words: [Tagged], word: Size, tol
     and trail.place.state.next(guess.part, tagged.sound) == longer.place.state
 }
 
-spec fn has_arrived(trail: Trail, arrived: [Trail]) -> Bool {
-  covers(arrived, trail.place.state, trail.missed, trail.paid)
-    and if trail.place.state is :whole(_) { covers(arrived, :start, trail.missed, trail.paid) }
+spec fn has_arrived(trail: Trail, arrived: [Trail], words: [Tagged], word: Size) -> Bool {
+  tagged = words.get(word) else return true
+  (every guess in tagged.guesses {
+    if trail.place.state.next(guess.part, tagged.sound) is not none {
+      covers(arrived, trail.place.state, trail.missed, trail.paid)
+    }
+  }) and if trail.place.state is :whole(_) { covers(arrived, :start, trail.missed, trail.paid) }
 }
 
 // Each arrival comes from a trail, and each way that a trail can go on has one that's as good.
-spec fn are_arrivals(trails: [Trail], arrived: [Trail]) -> Bool {
+spec fn are_arrivals(trails: [Trail], arrived: [Trail], words: [Tagged], word: Size) -> Bool {
   (every each in arrived {
     any trail in trails { arrives_as(trail, each) }
-  }) and every trail in trails { has_arrived(trail, arrived) }
+  }) and every trail in trails { has_arrived(trail, arrived, words, word) }
 }
 
 spec fn is_extended(
@@ -156,7 +160,7 @@ proof fn stay_sound(
 ) {
   require word < marks.size, marks[word] != :struck
   require have_passed(trails, passed, marks[word]), are_best_of(passed, waiting)
-  require are_arrivals(trails, arrived),
+  require are_arrivals(trails, arrived, words, word),
     are_extensions(arrived, extended, words, word, tolls.get(word) else 0)
   require every trail in trails { is_sound(trail, words, marks, tolls, word) }
   claim every trail in waiting + extended { is_sound(trail, words, marks, tolls, word + 1) }
@@ -179,7 +183,7 @@ proof fn stay_complete(
 ) {
   require word < marks.size
   require have_passed(trails, passed, marks[word]), are_best_of(passed, waiting)
-  require are_arrivals(trails, arrived),
+  require are_arrivals(trails, arrived, words, word),
     are_extensions(arrived, extended, words, word, tolls.get(word) else 0)
   require is_complete(trails, words, marks, tolls, word)
   claim is_complete(waiting + extended, words, marks, tolls, word + 1)
