@@ -181,3 +181,24 @@ test "each helping verb is followed by just the forms that English allows" {
     expect fits_whole("{start} {end}") == allowed.split(',').has(end)
   }
 }
+
+// Every sentence of this has "very", "so", "too" or an adverb after an object.
+const ornate = """
+  The sea was too rough for a very small boat, and the wind seemed so bitter that we closed the
+  shutters slowly. A child brought the bread again, and my mother kissed her softly. She remembered
+  the war quietly, when the old men watched the very dark ships. I held her hands gently. The night
+  was very long, and the lamp was too low. We heard the engine again, and a very old sailor called
+  her name twice. The morning was so bright that the gulls looked very white.
+  """
+
+test "plain statements are the usual suggestions, even where the page has many ornaments" {
+  prose = each(harbour, ornate)
+  reading = Reading.new(Page.new(prose))
+  offers =
+    List.filled_by(8, seed => reading.suggest(reading.words.map(_ => Mark.open), seed)).flatten()
+  ornamented = offers.count(offer => offer.words.any(word => {
+    reading.words[word].guesses.any(guess => guess.part is :very | :degree | :adverb)
+  }))
+
+  expect 3 * ornamented <= offers.size
+}
