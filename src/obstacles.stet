@@ -64,6 +64,8 @@ pub fn find(words: [Tagged], marks: [Mark]) -> Obstacle {
       and result.in_the_way == words_marked(marks, :kept)
   }
 
+  // Only struck words are asked back, and no more than a poem needs.
+  claim every word in result.rescuers { marks.get(word) == :struck }
   claim if not result.rescuers.is_empty() { has_poem(words, freeing(result.rescuers, marks)) }
   claim are_fewest(result.rescuers, words, marks)
 
@@ -75,6 +77,7 @@ pub fn find(words: [Tagged], marks: [Mark]) -> Obstacle {
 }
 
 fn rescuers(words: [Tagged], marks: [Mark]) -> List<Size> {
+  claim every word in result { marks.get(word) == :struck }
   claim if not result.is_empty() { has_poem(words, freeing(result, marks)) }
   claim are_fewest(result, words, marks)
 
