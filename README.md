@@ -97,10 +97,13 @@ turned into text. They don't rule out a crash.
 - The advice names every word that's needed, and works when it's typed back as printed.
 - The partner does take its turn when one is due, and says what it did. `undo` takes back one move,
   and the game ends when every word is decided. Generated games are checked from what they print.
+- No poem has just a piece of a hyphenated word or of initials. On generated pages, a broken word is
+  read as if it were whole, and each piece is marked and printed where it stood.
 - A suggestion's mood and spacing are those of its words.
 - The two pages in pages/ get three moods and three spacings with no marks, and with ten choices of
   kept words. slow/variety.sh, which is run by hand, keeps each of their words in turn. All 296 words
   that a pattern has room for get three poems, in three moods and three spacings.
+- Plain statements are the usual suggestions, on two pages with no marks.
 - `more` brings a new poem, or says that it hasn't found one. With any one word kept on those pages,
   the first two requests each bring one, as slow/more.sh checks when it's run.
 - A paste on a real terminal gives the same game as its file, or is refused as cut short. That's

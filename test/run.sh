@@ -24,3 +24,11 @@ printf 'keep wind#1 mother#500\npass\nchoose 1\n' | "$PROGRAM" long > out
 expect_text 'The poem:'
 tail -n 503 out | sed -n 2p | grep -q '^....wind'
 tail -n 3 out | sed -n 1p | grep -q '^.\{38\}mother'
+
+# A narrow column of 5,000 words, with a word broken at the end of every line.
+yes "er's very old hands held the U.S. again, and a moth-" | head -n 500 > column
+printf "keep mother's#1 u.s#500\nchoose 1\n" | "$PROGRAM" column > out
+expect_text 'The poem:'
+tail -n 503 out | sed -n 2p | grep -q ' moth-$'
+tail -n 503 out | sed -n 3p | grep -q "^er's"
+tail -n 3 out | sed -n 1p | grep -q '^.\{29\}U\.S\.'
