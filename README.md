@@ -12,20 +12,21 @@ terminal limits the length of a line, to about 700 words on Linux, so put longer
 
 On harbour.txt, `keep mother winter`, `strike kept` and `choose 1` end like this:
 
-        my mother tore our sea
+        my mother tore the water
+        like salt
 
-        the fog burned winter
+        old fog burned winter
 
     ---------------------------------------------------------------------
                                                            my mother
 
 
                                   tore
-                                                      our
+                              the water
+                          like                                      salt
 
-
-                       sea
-                                                       the fog
+                                                   old
+                                                           fog
                                                                  burned
 
               winter
