@@ -15,6 +15,11 @@ There are none.
 9. The partner looks for three suggestions, each with a mood and a spacing of its own, whether or not words are kept.
 10. No poem has just a piece of a word that's hyphenated across lines, or just some of a set of initials.
 11. The partner never asks for more struck words back than a poem needs: no fewer would make room for all the kept words.
+12. Every word that `swap` lists makes my draft fit when I swap it in, and no word within reach that would do so is left out.
+13. `take N` and then `done` print exactly what `choose N` would have printed.
+14. A line break that I've set holds wherever the poem is printed alone, and never changes its words or the emptied page.
+15. Settings never change which poems are suggested, their order or their labels, or the partner's moves.
+16. None of `draft`, `break`, `stanza`, `join`, `take` and `swap` gives the partner a turn or ends the game.
 
 ## Other rules
 - Lines are never refilled, so a paragraph that's pasted as one line stays one line. Any of Unicode's line ends, including a bare carriage return and a form feed, ends a line. A tab becomes spaces up to the next eighth column, and any other control character becomes one space. Marks that take no room, such as those for direction, are dropped.
@@ -22,15 +27,20 @@ There are none.
 - Two or more single letters, each followed by a full stop, with no space between, are one word. It's printed with its stops, and can be typed with or without the last. "sea.The" is two words, and so are "U.S.Army" and "U.S.A" with no last stop. Like any word, initials can be part of a longer one, as in "anti-U.S.", "U.S.-led" and "U.S.'s".
 - Initials are read as a noun or an adjective, and take "a" or "an" by the name of their first letter.
 - Where a line ends in a letter and a hyphen, typeset and soft ones included, and the very next line begins with a small letter, the pieces are one word, over any number of lines. Spaces at either line's edge don't matter. The word has the spelling, the part of speech and the mood that it would have without that hyphen.
-- Such a word is kept, struck and freed whole. The page in play marks each piece, hyphen and all, as in `[win-]` and `[dow]`, and on the emptied page each piece stands where it stood, with its hyphen. For `@N`, and for the line breaks of `done`, the word belongs to the line where it begins.
+- Such a word is kept, struck and freed whole. The page in play marks each piece, hyphen and all, as in `[win-]` and `[dow]`, and on the emptied page each piece stands where it stood, with its hyphen. For `@N`, and for the line breaks of `draft` and `done`, the word belongs to the line where it begins.
 - A page that isn't UTF-8 or has no words is refused with exit code 1. So is a paste with a line that fills the terminal's limit of 4,095 bytes, since its end may be lost. A file that can't be read gives 2.
 - The writer can overrule any mark, including the partner's. But striking a stretch or a line goes around kept words.
 - A word is found whatever its capitals and the punctuation around it. A ligature, or a typeset apostrophe or hyphen, can be typed with plain keys.
-- A repeated word needs no number if only one of them is unstruck, or for `free`, if only one is marked. If any name in a command is unclear, the command does nothing.
+- A repeated word needs no number if only one of them is unstruck, or for `free`, if only one is marked. For `break`, `stanza`, `join` and `swap` it needs none if only one is kept, and as `swap`'s OTHER, if only one is within reach. Only those are offered when it's unclear. If any name in a command is unclear, the command does nothing.
+- `break`, `stanza`, `join` and `swap` do nothing at all if a single WORD isn't kept, a stretch or a line has no kept word, or OTHER isn't within reach. They name the first such fault. A repeated word of which none is kept, or none within reach, is refused in that way, with no question.
+- The ends of a stretch needn't be kept for `break`, `stanza` or `join`. If an end is repeated and none of them is kept, all are offered. `swap` refuses a stretch or a line, even one with just one kept word.
+- A word has one setting, the latest, and loses it when it's freed or struck. Before a word that has none, a suggestion breaks where it would with no settings at all, and the draft breaks where the page does.
+- A setting on a poem's first word shows nothing until a word comes before it. `take N` leaves the first word's setting as it was, and gives the others the ones that the list showed.
+- A command that changes a mark or a setting is one move for `undo`, even if the draft looks the same. One that changes neither says so, and isn't a move.
 - The partner strikes after you keep, keeps after you strike, and does both when you pass. It has no turn after `free`, or while no pattern fits. If it has nothing spare to strike it keeps. Once the suggestion that it's working toward is all kept it strikes, first the spare words and then those of the other suggestions.
 - If the unstruck words hold no sentence at all, the partner says that first, and then names every kept word, since none has a place.
 - The writer may finish with any kept words, whether or not they fit a pattern.
-- The game ends by itself when a turn leaves every word decided and the kept words fit a pattern. The program exits once the poem is printed, and `quit` or the end of the input exits without one.
+- The game ends by itself when a turn leaves every word decided and the kept words fit a pattern. If `take` decides the last word, the game goes on until the next turn. The program exits once the poem is printed, and `quit` or the end of the input exits without one.
 - A poem may be several sentences. A suggestion aims for two, and has more only when words are kept. With kept words far apart it can run to four sentences and over thirty words, and one of its sentences may hold no kept word.
 - Three moods and three spacings are sought, and not guaranteed. A suggestion may share its mood or its spacing with another, but never both, so the list can be short.
 - "This" and "that" can go before a noun that isn't counted, as in "that silence".
