@@ -1,12 +1,13 @@
 // The conversation: each line that the writer types gets some lines in reply.
 import unicode
 import ./board { Board }
+import ./layout { read_through }
 import ./marks { Mark, honors, words_marked }
 import ./names { Names, quoted }
 import ./obstacles { Obstacle }
 import ./page { Page }
 import ./partner { Move, Plan }
-import ./suggestions { Reading, read_through }
+import ./suggestions { Reading }
 import ./view
 
 table Command | usage: Str       | purpose: Str {
@@ -215,7 +216,7 @@ fn Session.finish_with_kept_words(edit self) -> List<Text> {
     return ["No word is kept yet. To leave without a poem, type quit."]
   }
 
-  @finish(kept.chunks_by(index => @page.words[index].line()).map(line => line.list()))
+  @finish(layout.lines(kept, layout.as_on_page(@page, kept)))
 }
 
 fn Session.finish(edit self, poem: [List<Size>]) -> List<Text> {

@@ -1,5 +1,6 @@
 // Offers several poems that differ in mood and spacing.
 import random
+import ./layout { Setting }
 import ./marks { Mark, honors, is_honored }
 import ./moods { Feel, Mood }
 import ./page { Page }
@@ -8,27 +9,12 @@ import ./search
 import ./tagger { Tagged }
 import ./taste { Spacing, Taste }
 
-// A poem on offer. `words` are positions on the page, and `line_sizes` says how many of them go on
-// each line. An empty line separates sentences. The mood and the spacing are the ones that it
-// turned out to have.
-pub data Offer { words: List<Size>, line_sizes: List<Size>, mood: Mood?, spacing: Spacing }
-  where line_sizes.sum() == words.size
+// A poem on offer. `words` are positions on the page, and `settings` has one for each of them. A
+// sentence begins a stanza. The mood and the spacing are the ones that it turned out to have.
+pub data Offer { words: List<Size>, settings: List<Setting>, mood: Mood?, spacing: Spacing }
+  where settings.size == words.size
 
-pub spec fn read_through(lines: [List<Size>]) -> [Size] { lines.flat_map(line => line) }
-
-pub fn Offer.lines(self) -> List<List<Size>> {
-  claim read_through(result) == @words
-
-  var lines = List<List<Size>>(), rest = @words[..]
-  for at, size in @line_sizes {
-    invariant read_through(lines) + rest == @words and rest.size == @line_sizes[at..].sum()
-
-    lines.push(rest[..size].list())
-    rest = rest[size..]
-  }
-
-  lines
-}
+pub fn Offer.lines(self) -> List<List<Size>> { layout.lines(@words, @settings) }
 
 // There are at most three, and no two read the same, or have the same mood and spacing.
 pub spec fn are_varied(offers: [Offer], words: [Tagged]) -> Bool {
@@ -229,7 +215,7 @@ fn Reading.draft(self, marks: [Mark], wanted: Taste) -> Offer? {
   if not is_honored(words, marks) { return none }
   Offer {
     words,
-    line_sizes: line_sizes(path),
+    settings: settings_for(path),
     mood: moods.prevailing(words.map(word => @feels[word])),
     spacing: spacing_of(words),
   }
@@ -259,29 +245,25 @@ fn spacing_of(words: [Size]) -> Spacing {
   }
 }
 
-fn line_sizes(path: [Pick]) -> List<Size> {
-  claim result.sum() == path.size
-
-  var sizes = List<Size>()
-  for at, pick in path {
-    if at > 0 and pick.before is :start { sizes.push(0) }
-    if edit sizes.last() is some(size) and not starts_line(pick, size) {
-      size += 1
-    } else {
-      sizes.push(1)
-    }
+fn settings_for(path: [Pick]) -> List<Setting> {
+  var settings = List<Setting>(), line_size = 0
+  for pick in path {
+    setting = setting_for(pick, line_size)
+    line_size = if setting == :run_on { line_size + 1 } else { 1 }
+    settings.push(setting)
   }
 
-  sizes
+  settings
 }
 
 // A line breaks where a reader would breathe.
-fn starts_line(pick: Pick, line_size: Size) -> Bool {
+fn setting_for(pick: Pick, line_size: Size) -> Setting {
   match pick.before {
-    :start => true
-    :whole(_) => pick.part is not :of | :adverb
-    :after_setting => line_size > 1
-    :after_subject(_) | :after_subject_noun(_) => line_size >= long_subject and pick.part != :of
-    else => false
+    :start => :stanza
+    :whole(_) if pick.part is not :of | :adverb => :line
+    :after_setting if line_size > 1 => :line
+    :after_subject(_) | :after_subject_noun(_) if line_size >= long_subject and pick.part != :of =>
+      :line
+    else => :run_on
   }
 }
