@@ -41,6 +41,7 @@ On harbour.txt, `keep mother winter`, `strike kept` and `choose 1` end like this
 | `pass` | let the partner do both |
 | `free WORD...`, `undo` | make words undecided again, or take back a move and its reply |
 | `more`, `show N` | ask for other poems, or see one on the emptied page |
+| `draft` | see the kept words as `done` would print them, and whether they fit the sentence patterns |
 | `choose N`, `done` | finish with a suggestion, or with just the kept words |
 | `page`, `text` | see the page as it stands, or as it was |
 | `help`, `quit` | list the commands, or leave |

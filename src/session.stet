@@ -1,6 +1,7 @@
 // The conversation: each line that the writer types gets some lines in reply.
 import unicode
 import ./board { Board }
+import ./draft
 import ./layout { read_through }
 import ./marks { Mark, honors, words_marked }
 import ./names { Names, quoted }
@@ -19,6 +20,7 @@ table Command | usage: Str       | purpose: Str {
   more        | "more"           | "ask for other poems"
   show        | "show N"         | "see poem N on the emptied page"
   choose      | "choose N"       | "finish with poem N"
+  draft       | "draft"          | "see the kept words as a poem, and whether they fit my patterns"
   page        | "page"           | "see the page as it stands"
   text        | "text"           | "see the page as it was"
   done        | "done"           | "finish with just the kept words"
@@ -86,6 +88,7 @@ fn Session.obey(edit self, command: Command, operands: [Str]) -> List<Text> {
     :more => @look_again()
     :show => @laid_out(@offered_poem(operands) else return @no_such_offer())
     :choose => @finish(@offered_poem(operands) else return @no_such_offer())
+    :draft => @show_draft()
     :page => @position()
     :text => view.marked_page(@page, @board.marks.map(_ => Mark.open))
     :done => @finish_with_kept_words()
@@ -210,13 +213,27 @@ fn Session.offered_poem(self, operands: [Str]) -> List<List<Size>>? {
 
 fn Session.no_such_offer(self) -> List<Text> { ["No poem has that number."] + @advice() }
 
-fn Session.finish_with_kept_words(edit self) -> List<Text> {
+fn Session.draft_lines(self) -> List<List<Size>> {
   kept = words_marked(@board.marks, :kept)
-  if kept.is_empty() {
+  layout.lines(kept, layout.as_on_page(@page, kept))
+}
+
+fn Session.show_draft(self) -> List<Text> {
+  if not @board.marks.has(:kept) { return ["No word is kept yet."] }
+  ["The draft:"] + @laid_out(@draft_lines()) + ["", @verdict()]
+}
+
+fn Session.verdict(self) -> Text {
+  verb = if draft.fits(@reading.words, @board.marks) { "fits" } else { "doesn't fit" }
+  "The draft {verb} the sentence patterns."
+}
+
+fn Session.finish_with_kept_words(edit self) -> List<Text> {
+  if not @board.marks.has(:kept) {
     return ["No word is kept yet. To leave without a poem, type quit."]
   }
 
-  @finish(layout.lines(kept, layout.as_on_page(@page, kept)))
+  @finish(@draft_lines())
 }
 
 fn Session.finish(edit self, poem: [List<Size>]) -> List<Text> {
