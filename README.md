@@ -42,6 +42,7 @@ On harbour.txt, `keep mother winter`, `strike kept` and `choose 1` end like this
 | `free WORD...`, `undo` | make words undecided again, or take back a move and its reply |
 | `more`, `show N` | ask for other poems, or see one on the emptied page |
 | `draft` | see the kept words as `done` would print them, and whether they fit the sentence patterns |
+| `break WORD...`, `stanza WORD...`, `join WORD...` | have kept words begin a line, begin a stanza, or run on from the word before |
 | `choose N`, `done` | finish with a suggestion, or with just the kept words |
 | `page`, `text` | see the page as it stands, or as it was |
 | `help`, `quit` | list the commands, or leave |
@@ -50,6 +51,11 @@ A WORD is spelled as on the page. `she#2` is the second "she", `cold..nets` is a
 `@3-5` is whole lines. Kept words are shown in [brackets], and struck ones as dots. In a suggestion,
 `/` ends a line and `//` a stanza. If no sentence pattern fits, the partner names the kept word that's
 in the way, and says what to free.
+
+The *draft* is the kept words, in the page's order, and revising it never gives the partner a turn.
+`break`, `stanza` and `join` give a kept word a *setting*, which holds in the suggestions and in every
+poem that's printed alone, until the word is freed or struck. For those three, a stretch or a line
+means the kept words in it.
 
 A word that's hyphenated across two lines is one word, if the second line begins with a small letter.
 It's typed and suggested without that hyphen, and belongs to the line where it begins. The page can't

@@ -1,9 +1,17 @@
-// The state of play: the marks, and the poems on offer for just those marks.
-import ./marks { Mark, honors }
+// The state of play: the marks, the writer's settings, and the poems on offer for just those marks.
+import ./layout { Setting }
+import ./marks { Mark, honors, words_marked }
+import ./page { Page }
 import ./paths { has_poem, is_poem }
 import ./suggestions { Offer, Reading, are_varied }
 
-pub type Board { pub readonly marks: List<Mark>, pub readonly offers: List<Offer>, seed: Int }
+// The offers are as the partner found them. The writer's settings only apply as a poem is laid out.
+pub type Board {
+  pub readonly marks: List<Mark>,
+  pub readonly settings: List<Setting?>,
+  pub readonly offers: List<Offer>,
+  seed: Int,
+}
   // No offer is ever left over from earlier marks.
   claim every offer in @offers { honors(offer.words, @marks) }
 
@@ -20,7 +28,7 @@ pub fn Board.new(reading: Reading, take marks: List<Mark>, seed: Int = 0) -> Boa
   claim result.is_true_to(reading)
 
   offers = reading.suggest(marks, seed)
-  Board { marks, offers, seed }
+  Board { settings: List.filled(marks.size, none), marks, offers, seed }
 }
 
 // Looks for other poems than those on offer, and says whether it found any.
@@ -45,6 +53,29 @@ pub fn Board.mark(edit self, reading: Reading, words: [Size], mark: Mark) {
 
   claim if (old self).is_true_to(reading) { @is_true_to(reading) }
 
-  for word in words { @marks[word] = mark }
+  for word in words {
+    @marks[word] = mark
+    if mark != :kept { @settings[word] = none }
+  }
+
   @offers = reading.suggest(@marks, @seed, @offers)
+}
+
+pub fn Board.set(edit self, words: [Size], setting: Setting) {
+  for word in words { @settings[word] = setting }
+}
+
+// The offer as the writer sees it.
+pub fn Board.as_set(self, offer: Offer) -> Offer {
+  Offer { ..offer, settings: @overruled(offer.words, offer.settings) }
+}
+
+pub fn Board.draft_lines(self, page: Page) -> List<List<Size>> {
+  kept = words_marked(@marks, :kept)
+  layout.lines(kept, @overruled(kept, layout.as_on_page(page, kept)))
+}
+
+// For each word, the writer's setting if it has one, and otherwise the usual one.
+fn Board.overruled(self, words: [Size], usual: [Setting]) -> List<Setting> {
+  List.filled_by(words.size, at => @settings[words[at]] else usual[at])
 }

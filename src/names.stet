@@ -13,6 +13,8 @@ pub type NameError =
   | ambiguous(Text, List<Size>)
   | no_such_lines(Text)
   | backwards(Text)
+  | not_kept(Text)
+  | none_kept(Text)
 
 pub fn Names.new(page: Page) -> Names {
   var by_spelling = Map<Text, List<Size>>()
@@ -35,20 +37,46 @@ pub fn Names.of_word(self, index: Size) -> Text {
 
 // The words that `name` stands for, when the writer wants to give them the mark `wanted`.
 pub fn Names.find(self, name: Str, marks: [Mark], wanted: Mark) -> List<Size> {
-  (first, last) = name.cut_text("..")
-  stretch = if name.strip_prefix("@") is some(lines) {
-    @words_on_lines(lines) else fail NameError.no_such_lines(name)
-  } else if last is some(end) and not bare(first).is_empty() and not bare(end).is_empty() {
-    from = @find_word(first, marks, wanted)
-    to = @find_word(end, marks, wanted)
-    if to < from { fail NameError.backwards(name) }
-    List.filled_by(to - from + 1, offset => Size(from + offset))
-  } else {
-    return [@find_word(name, marks, wanted)]
-  }
+  // The writer means a word that they can still see, or when freeing one, a word that's marked.
+  unlikely: Mark = if wanted == :open { :open } else { :struck }
+  stretch = @find_stretch(name, index => marks[index] != unlikely)
+    else return [@find_word(name, index => marks[index] != unlikely)]
 
   // A broad stroke goes around kept words. To strike one of those, the writer names it.
   stretch.filter(index => wanted != :struck or marks[index] != :kept)
+}
+
+// The kept words that `name` stands for. There has to be one.
+pub fn Names.find_kept(self, name: Str, marks: [Mark]) -> List<Size> {
+  stretch =
+    @find_stretch(name, index => marks[index] == :kept) else return [@find_kept_word(name, marks)]
+  kept = stretch.filter(index => marks[index] == :kept)
+  if kept.is_empty() { fail NameError.none_kept(name) }
+  kept
+}
+
+fn Names.find_kept_word(self, name: Str, marks: [Mark]) -> Size {
+  kept = @candidates(name).filter(index => marks[index] == :kept)
+  if kept.is_empty() { fail NameError.not_kept(name) }
+  only_one(name, kept)
+}
+
+// The words of a stretch or of whole lines, or none if `name` is a single word's.
+fn Names.find_stretch(self, name: Str, is_likely: fn(Size) -> Bool) -> List<Size>? {
+  if name.strip_prefix("@") is some(lines) {
+    return @words_on_lines(lines) else fail NameError.no_such_lines(name)
+  }
+
+  (first, last) = try ends_of(name)
+  from = @find_word(first, is_likely)
+  to = @find_word(last, is_likely)
+  if to < from { fail NameError.backwards(name) }
+  List.filled_by(to - from + 1, offset => Size(from + offset))
+}
+
+fn ends_of(stretch: Str) -> (Str, Str)? {
+  (first, some(last)) = stretch.cut_text("..") else return none
+  if bare(first).is_empty() or bare(last).is_empty() { none } else { (first, last) }
 }
 
 fn Names.words_on_lines(self, lines: Str) -> List<Size>? {
@@ -65,20 +93,25 @@ fn Names.words_on_lines(self, lines: Str) -> List<Size>? {
   found
 }
 
-fn Names.find_word(self, name: Str, marks: [Mark], wanted: Mark) -> Size {
+// A repeated word needs no number if only one of them is likely.
+fn Names.find_word(self, name: Str, is_likely: fn(Size) -> Bool) -> Size {
+  candidates = @candidates(name)
+  likely = candidates.filter(index => is_likely(index))
+  only_one(name, if likely.is_empty() { candidates } else { likely })
+}
+
+// Every word that's spelled like `name`, or just the one that has its number.
+fn Names.candidates(self, name: Str) -> List<Size> {
   // A word can end in a symbol that's attached to its last letter, so the whole name comes first.
   is_exact = @by_spelling.has(lookup_key(name))
   (text, number) = (if is_exact { name } else { bare(name) }).cut('#')
   twins = @by_spelling.get(lookup_key(text)) else fail NameError.not_on_page(name)
-  if number is some(digits) {
-    if digits.to_int() is some(nth) and 1 <= nth <= twins.size { return twins[nth - 1] }
-    fail NameError.not_on_page(name)
-  }
+  digits = number else return twins
+  if digits.to_int() is some(nth) and 1 <= nth <= twins.size { return [twins[nth - 1]] }
+  fail NameError.not_on_page(name)
+}
 
-  // The writer means a word that they can still see, or when freeing one, a word that's marked.
-  unlikely: Mark = if wanted == :open { :open } else { :struck }
-  likely = twins.filter(index => marks[index] != unlikely)
-  choices = if likely.is_empty() { twins } else { likely }
+fn only_one(name: Str, choices: [Size]) -> Size {
   [only] = choices else fail NameError.ambiguous(name, choices)
   only
 }
@@ -90,6 +123,8 @@ pub fn Names.explain(self, problem: NameError) -> List<Text> {
     :not_on_page(name) => ["I can't find {quoted(name)} on the page."]
     :no_such_lines(name) => ["{quoted(name)} isn't within lines 1 to {@page.lines.size}."]
     :backwards(name) => ["{quoted(name)} runs backwards. Name the earlier word first."]
+    :not_kept(name) => ["{quoted(name)} isn't kept."]
+    :none_kept(name) => ["{quoted(name)} has no kept word."]
     :ambiguous(name, choices) => {
       question: List<Text> = ["{quoted(name)} could be any of these. Which one?"]
       question + choices.map(index => @in_context(index))

@@ -91,6 +91,27 @@ test "a broad stroke goes around kept words" {
   expect find("doesn't", :struck, [(5, :kept)]) == [5]
 }
 
+fn find_kept(name: Str, kept: [Size]) -> List<Size> {
+  page = Page.new(prose)
+  marks = List.filled_by(page.words.size, at => if kept.has(at) { Mark.kept } else { :open })
+  Names.new(page).find_kept(name, marks)
+}
+
+test "a kept word needs no number unless another that's spelled like it is kept" {
+  expect find_kept("sea", [4]) == [4]
+  expect find_kept("sea", [1, 4]) fails :ambiguous("sea", [1, 4])
+  expect find_kept(each("sea", "sea#1", "cold"), [0]) fails :not_kept(_)
+  expect find_kept("sea#1", [4]) fails :not_kept("sea#1")
+}
+
+test "a stretch or a line means the kept words in it, whether or not its ends are kept" {
+  expect find_kept("@1", [0, 4, 6]) == [0, 4]
+  expect find_kept("cold..sleep", [0, 4, 5]) == [4, 5]
+  expect find_kept("sea..sleep", [0, 4, 5]) == [4, 5]
+  expect find_kept("sea..sleep", [5]) fails :ambiguous("sea", [1, 4])
+  expect find_kept(each("@2", "@3", "cold..sleep"), [0]) fails :none_kept(_)
+}
+
 test "the name that the partner gives a word finds that word" {
   page = Page.new(prose)
   index = Size(each(0..7))

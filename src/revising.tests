@@ -1,6 +1,6 @@
 // Revises drafts by the commands, and reads the replies as a writer would.
 import ./page { Page }
-import ./screen { last_reply, printed_poem }
+import ./screen { last_reply, listed_poems, printed_draft, printed_poem, printed_words }
 import ./session { Session }
 
 const prose = "The old sea holds a boat, an island, the stones,\nand we remember the darkness."
@@ -11,6 +11,8 @@ const fitting = "The draft fits the sentence patterns."
 const not_fitting = "The draft doesn't fit the sentence patterns."
 
 fn reply_to(lines: [Str]) -> List<Text> { last_reply(prose, lines) }
+
+fn draft_after(lines: [Str]) -> Text { printed_draft(reply_to(lines + ["draft"])) }
 
 test "draft prints the poem alone and in place, and says that it fits" {
   expect reply_to([keep_sentence, "draft"]).join("\n") == """
@@ -43,3 +45,86 @@ test "draft prints what done would, and leaves the game as it was" {
 }
 
 test "with no word kept, draft says so" { expect reply_to(["draft"]) == ["No word is kept yet."] }
+
+test "break and join move the line's end in the draft, and in each suggestion" {
+  reply = reply_to([keep_sentence, "join darkness", "break holds"])
+  expect reply[..8]
+    == ["The draft:", "", "    The sea", "    holds the darkness", "", fitting, "", "I can see:"]
+
+  before = listed_poems(reply_to([keep_sentence]))
+  after = listed_poems(reply)
+  expect before.size == 3 and after.size == 3
+  for at, row in after {
+    expect printed_words(row.poem) == printed_words(before[at].poem)
+    expect row.mood == before[at].mood and row.spacing == before[at].spacing
+    expect row.poem.contains("sea / holds")
+  }
+}
+
+test "a repeated word is asked about among the kept ones" {
+  expect reply_to([keep_sentence, "stanza the"]) == [
+    "\"the\" could be any of these. Which one?",
+    "  The#1 on line 1: [The] old sea",
+    "  the#2 on line 1: an island [the] stones and",
+  ]
+}
+
+test "done prints the settings, and the same emptied page as without them" {
+  reply = reply_to([keep_sentence, "join darkness", "break holds", "stanza the#2", "done"])
+  expect reply[..7] == ["The poem:", "", "    The sea", "    holds", "", "    the darkness", ""]
+  expect printed_poem(reply).emptied == printed_poem(reply_to([keep_sentence, "draft"])).emptied
+}
+
+test "if a word isn't kept, the command says which and sets none" {
+  expect reply_to([keep_sentence, "break sea boat"]) == ["\"boat\" isn't kept."]
+  expect reply_to([keep_sentence, "join sea a..an"]) == ["\"a..an\" has no kept word."]
+  expect draft_after([keep_sentence, "break sea boat"]) == "The sea holds the / darkness"
+  expect reply_to(["break sea"]) == ["\"sea\" isn't kept."]
+}
+
+test "a setting on the first word shows nothing" {
+  expect reply_to([keep_sentence, "stanza The#1"])[..5]
+    == ["The draft:", "", "    The sea holds the", "    darkness", ""]
+}
+
+test "undo brings back a freed word with its setting" {
+  moves: List<Str> = [keep_sentence, "stanza The#1", "join @1-2"]
+  expect draft_after(moves) == "The sea holds the darkness"
+  expect draft_after(moves + ["free darkness"]) == "The sea holds the"
+  expect reply_to(moves + ["free darkness", "draft"]).last() == not_fitting
+  expect draft_after(moves + ["free darkness", "undo"]) == "The sea holds the darkness"
+}
+
+test "a word that's freed or struck loses its setting, and one that's kept again doesn't" {
+  moves: List<Str> = [keep_sentence, "stanza darkness"]
+  dropped = each("free darkness", "strike darkness")
+  expect draft_after(moves + [dropped, "keep darkness"]).ends_with(" / darkness")
+  expect draft_after(moves + ["keep old darkness"]).ends_with(" // darkness")
+}
+
+test "a new setting is a move even if it shows nothing, and the same one again isn't" {
+  moves: List<Str> = [keep_sentence, "break darkness", "break darkness"]
+  expect reply_to(moves) == ["That changes nothing."]
+  expect reply_to(moves + ["undo"]) == reply_to([keep_sentence, "page"])
+}
+
+test "after a setting, the partner says what's in the way if no pattern fits" {
+  reply = last_reply("rain falls on the", ["keep rain the", "break the"])
+  expect printed_draft(reply) == "rain / the" and reply.has(not_fitting)
+  expect reply.last() == "To go on, try: free the"
+}
+
+test "a setting takes effect when a word comes before it, and holds when the game ends by itself" {
+  page = Page.new("We remem-\nber the sea.")
+  var session = Session.new(page)
+  expect session.answer("keep remember")[0] == "I keep \"the sea\"."
+  _ = session.answer("stanza remember")
+  reply = session.answer("join the sea")
+  expect printed_draft(reply) == "remember the sea"
+  expect listed_poems(reply).map(row => row.poem) == ["We // remember the sea"]
+  expect printed_poem(session.answer("show 1")).alone == "We // remember the sea"
+
+  poem = printed_poem(session.answer(each("keep We", "choose 1")))
+  expect session.is_over and poem.alone == "We // remember the sea"
+  expect poem.emptied == ["We remem-", "ber the sea"]
+}

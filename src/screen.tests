@@ -36,11 +36,18 @@ pub data Printed { alone: Text, emptied: List<Text> }
 
 pub fn printed_poem(reply: [Text]) -> Printed {
   [above, emptied, _] = reply.split_where(line => line.starts_with("---")) else panic("no rules")
-  stanzas = above.split_where(line => not line.starts_with(" ")).filter(lines => lines.size > 0)
-  Printed {
-    alone: stanzas.map(lines => lines.map(line => Text(line.trim())).join(" / ")).join(" // "),
-    emptied,
-  }
+  Printed { alone: on_one_line(above), emptied }
+}
+
+// The draft that a reply begins with, written like a listed poem.
+pub fn printed_draft(reply: [Text]) -> Text {
+  ["The draft:", ..] = reply else panic("no draft")
+  on_one_line(reply[1..].split_where(line => not line.is_empty() and not line.starts_with(" "))[0])
+}
+
+fn on_one_line(printed: [Text]) -> Text {
+  stanzas = printed.split_where(line => not line.starts_with(" ")).filter(lines => lines.size > 0)
+  stanzas.map(lines => lines.map(line => Text(line.trim())).join(" / ")).join(" // ")
 }
 
 // What the partner tells the writer to try, such as "free the#2".

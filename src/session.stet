@@ -2,8 +2,8 @@
 import unicode
 import ./board { Board }
 import ./draft
-import ./layout { read_through }
-import ./marks { Mark, honors, words_marked }
+import ./layout { Setting, read_through }
+import ./marks { Mark, honors }
 import ./names { Names, quoted }
 import ./obstacles { Obstacle }
 import ./page { Page }
@@ -21,6 +21,9 @@ table Command | usage: Str       | purpose: Str {
   show        | "show N"         | "see poem N on the emptied page"
   choose      | "choose N"       | "finish with poem N"
   draft       | "draft"          | "see the kept words as a poem, and whether they fit my patterns"
+  break       | "break WORD..."  | "begin a line at each of these kept words"
+  stanza      | "stanza WORD..." | "begin a stanza at each of these kept words"
+  join        | "join WORD..."   | "run each of these kept words on from the word before it"
   page        | "page"           | "see the page as it stands"
   text        | "text"           | "see the page as it was"
   done        | "done"           | "finish with just the kept words"
@@ -89,6 +92,9 @@ fn Session.obey(edit self, command: Command, operands: [Str]) -> List<Text> {
     :show => @laid_out(@offered_poem(operands) else return @no_such_offer())
     :choose => @finish(@offered_poem(operands) else return @no_such_offer())
     :draft => @show_draft()
+    :break => @set(operands, :line)
+    :stanza => @set(operands, :stanza)
+    :join => @set(operands, :run_on)
     :page => @position()
     :text => view.marked_page(@page, @board.marks.map(_ => Mark.open))
     :done => @finish_with_kept_words()
@@ -109,7 +115,7 @@ fn Session.advice(self) -> List<Text> {
     return @explain(obstacles.find(@reading.words, @board.marks))
   }
 
-  ["I can see:"] + view.offers(@page, @board.offers)
+  ["I can see:"] + view.offers(@page, @board.offers.map(offer => @board.as_set(offer)))
 }
 
 fn Session.explain(self, obstacle: Obstacle) -> List<Text> {
@@ -166,7 +172,7 @@ fn Session.pass(edit self) -> List<Text> {
 fn Session.let_partner_move(edit self, plan: Plan) -> List<Text> {
   report = @describe(partner.take_turn(edit @board, @reading, plan))
   if @board.offers.first() is some(only) and not @board.marks.has(:open) {
-    return report + @finish(only.lines())
+    return report + @finish(@board.as_set(only).lines())
   }
 
   report + @position() + if @board.offers.is_empty() { [] } else { reminder }
@@ -208,19 +214,18 @@ fn Session.offered_poem(self, operands: [Str]) -> List<List<Size>>? {
 
   [digits] = operands else return none
   number = try digits.to_int()
-  if 1 <= number <= @board.offers.size { @board.offers[number - 1].lines() } else { none }
+  if 1 <= number <= @board.offers.size {
+    @board.as_set(@board.offers[number - 1]).lines()
+  } else {
+    none
+  }
 }
 
 fn Session.no_such_offer(self) -> List<Text> { ["No poem has that number."] + @advice() }
 
-fn Session.draft_lines(self) -> List<List<Size>> {
-  kept = words_marked(@board.marks, :kept)
-  layout.lines(kept, layout.as_on_page(@page, kept))
-}
-
 fn Session.show_draft(self) -> List<Text> {
   if not @board.marks.has(:kept) { return ["No word is kept yet."] }
-  ["The draft:"] + @laid_out(@draft_lines()) + ["", @verdict()]
+  ["The draft:"] + @laid_out(@board.draft_lines(@page)) + ["", @verdict()]
 }
 
 fn Session.verdict(self) -> Text {
@@ -228,12 +233,31 @@ fn Session.verdict(self) -> Text {
   "The draft {verb} the sentence patterns."
 }
 
+// If any of the names is unclear or isn't kept, no word is set.
+fn Session.set(edit self, names: [Str], setting: Setting) -> List<Text> {
+  words = names.flat_map(name => @names.find_kept(name, @board.marks)) catch problem {
+    return @names.explain(problem)
+  }
+
+  var revised = @board
+  revised.set(words, setting)
+  @revise(revised)
+}
+
+// A revision is one move, and the partner doesn't reply to it.
+fn Session.revise(edit self, take revised: Board) -> List<Text> {
+  if revised == @board { return ["That changes nothing."] }
+  @earlier.push(@board)
+  @board = revised
+  ["The draft:"] + view.alone(@page, @board.draft_lines(@page)) + [@verdict(), ""] + @advice()
+}
+
 fn Session.finish_with_kept_words(edit self) -> List<Text> {
   if not @board.marks.has(:kept) {
     return ["No word is kept yet. To leave without a poem, type quit."]
   }
 
-  @finish(@draft_lines())
+  @finish(@board.draft_lines(@page))
 }
 
 fn Session.finish(edit self, poem: [List<Size>]) -> List<Text> {

@@ -34,8 +34,11 @@ pub fn marked_page(page: Page, marks: [Mark]) -> List<Text> {
 pub fn alone_and_in_place(page: Page, lines: [List<Size>]) -> List<Text> {
   width = page.lines.map(line => unicode.display_width(line)).max() else 0
   rule = "-".repeat(min(width, longest_rule))
-  alone = lines.map(line => Text("    {words_of(page, line)}".trim_end()))
-  [Text()] + alone + [Text(), rule] + page.emptied(lines.flatten()) + [rule]
+  alone(page, lines) + [rule] + page.emptied(lines.flatten()) + [rule]
+}
+
+pub fn alone(page: Page, lines: [List<Size>]) -> List<Text> {
+  [Text()] + lines.map(line => Text("    {words_of(page, line)}".trim_end())) + [Text()]
 }
 
 pub fn offers(page: Page, offered: [Offer]) -> List<Text> {
