@@ -41,6 +41,7 @@ On harbour.txt, `keep mother winter`, `strike kept` and `choose 1` end like this
 | `pass` | let the partner do both |
 | `free WORD...`, `undo` | make words undecided again, or take back a move and its reply |
 | `more`, `show N` | ask for other poems, or see one on the emptied page |
+| `take N` | keep a suggestion's words and lines, and go on from there |
 | `draft` | see the kept words as `done` would print them, and whether they fit the sentence patterns |
 | `break WORD...`, `stanza WORD...`, `join WORD...` | have kept words begin a line, begin a stanza, or run on from the word before |
 | `choose N`, `done` | finish with a suggestion, or with just the kept words |

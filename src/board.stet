@@ -65,6 +65,15 @@ pub fn Board.set(edit self, words: [Size], setting: Setting) {
   for word in words { @settings[word] = setting }
 }
 
+// Makes this offer the draft, with its lines as the writer sees them.
+pub fn Board.adopt(edit self, reading: Reading, offer: Offer) {
+  // Marking searches again if the list is short, and a change of settings alone mustn't do that.
+  if offer.words.any(word => @marks[word] != :kept) { @mark(reading, offer.words, :kept) }
+
+  shown = @as_set(offer)
+  for at in 1..offer.words.size { @settings[offer.words[at]] = shown.settings[at] }
+}
+
 // The offer as the writer sees it.
 pub fn Board.as_set(self, offer: Offer) -> Offer {
   Offer { ..offer, settings: @overruled(offer.words, offer.settings) }

@@ -128,3 +128,50 @@ test "a setting takes effect when a word comes before it, and holds when the gam
   expect session.is_over and poem.alone == "We // remember the sea"
   expect poem.emptied == ["We remem-", "ber the sea"]
 }
+
+const harbour: Str = embed "../pages/harbour.txt"
+
+test "take and then done print what choose would, and undo takes it back" {
+  page = Page.new(harbour)
+  var session = Session.new(page)
+  for line in each("keep mother winter;strike kept", "keep mother winter;stanza mother;join winter")
+      .split(';') {
+    _ = session.answer(line)
+  }
+
+  before = session.answer("page")
+  for number in 1..=3 {
+    var chooser = copy session, taker = copy session
+    chosen = chooser.answer("choose {number}")
+    expect printed_draft(taker.answer("take {number}")) == printed_poem(chosen).alone
+    expect not taker.is_over
+    expect taker.answer("page").join("").count("·") == before.join("").count("·")
+
+    var undoer = copy taker
+    expect taker.answer("done") == chosen
+    expect undoer.answer("undo") == before
+  }
+}
+
+test "take leaves the first word's setting as it was" {
+  // No pattern has room for "most", so the partner has no turn while it's kept.
+  (setting, expected) = each(("draft", "most / rain falls"), ("join rain", "most rain falls"))
+  moves: List<Str> = ["keep most rain", setting, "free most", "take 1", "keep most", "draft"]
+  expect printed_draft(last_reply("most\nrain\nfalls", moves)) == expected
+}
+
+test "take doesn't end the game when it decides the last word, and a pass then does" {
+  page = Page.new("rain\nfalls")
+  var session = Session.new(page)
+  expect printed_draft(session.answer("take 1")) == "rain falls" and not session.is_over
+  expect session.answer("take 1") == ["That changes nothing."]
+  expect printed_poem(session.answer("pass")).alone == "rain falls" and session.is_over
+}
+
+test "a wrong number for take is answered as for choose, and isn't a move" {
+  number = each("9", "0", "x", "1 2")
+  expect reply_to(["take {number}"])[0] == "No poem has that number."
+  expect reply_to(["take {number}"]) == reply_to(["choose {number}"])
+  expect reply_to(["draft", "break sea", "take {number}", "undo"])
+    == ["There's no move to take back."]
+}

@@ -8,7 +8,7 @@ import ./names { Names, quoted }
 import ./obstacles { Obstacle }
 import ./page { Page }
 import ./partner { Move, Plan }
-import ./suggestions { Reading }
+import ./suggestions { Offer, Reading }
 import ./view
 
 table Command | usage: Str       | purpose: Str {
@@ -20,6 +20,7 @@ table Command | usage: Str       | purpose: Str {
   more        | "more"           | "ask for other poems"
   show        | "show N"         | "see poem N on the emptied page"
   choose      | "choose N"       | "finish with poem N"
+  take        | "take N"         | "keep the words and lines of poem N as your draft, and go on"
   draft       | "draft"          | "see the kept words as a poem, and whether they fit my patterns"
   break       | "break WORD..."  | "begin a line at each of these kept words"
   stanza      | "stanza WORD..." | "begin a stanza at each of these kept words"
@@ -78,7 +79,7 @@ fn Session.obey(edit self, command: Command, operands: [Str]) -> List<Text> {
   claim if command is not :keep | :strike | :pass { partner.take_turn never called }
 
   // Looking, asking for more and finishing leave every mark alone.
-  claim if command is not :keep | :strike | :free | :pass | :undo {
+  claim if command is not :keep | :strike | :free | :pass | :undo | :take {
     @board.marks == old @board.marks
   }
 
@@ -91,6 +92,7 @@ fn Session.obey(edit self, command: Command, operands: [Str]) -> List<Text> {
     :more => @look_again()
     :show => @laid_out(@offered_poem(operands) else return @no_such_offer())
     :choose => @finish(@offered_poem(operands) else return @no_such_offer())
+    :take => @adopt(@offered(operands) else return @no_such_offer())
     :draft => @show_draft()
     :break => @set(operands, :line)
     :stanza => @set(operands, :stanza)
@@ -212,13 +214,13 @@ fn Session.offered_poem(self, operands: [Str]) -> List<List<Size>>? {
 
   claim if result is some(poem) { honors(read_through(poem), @board.marks) }
 
+  @board.as_set(try @offered(operands)).lines()
+}
+
+fn Session.offered(self, operands: [Str]) -> Offer? {
   [digits] = operands else return none
   number = try digits.to_int()
-  if 1 <= number <= @board.offers.size {
-    @board.as_set(@board.offers[number - 1]).lines()
-  } else {
-    none
-  }
+  if 1 <= number <= @board.offers.size { @board.offers[number - 1] } else { none }
 }
 
 fn Session.no_such_offer(self) -> List<Text> { ["No poem has that number."] + @advice() }
@@ -231,6 +233,12 @@ fn Session.show_draft(self) -> List<Text> {
 fn Session.verdict(self) -> Text {
   verb = if draft.fits(@reading.words, @board.marks) { "fits" } else { "doesn't fit" }
   "The draft {verb} the sentence patterns."
+}
+
+fn Session.adopt(edit self, offer: Offer) -> List<Text> {
+  var revised = @board
+  revised.adopt(@reading, offer)
+  @revise(revised)
 }
 
 // If any of the names is unclear or isn't kept, no word is set.
