@@ -44,6 +44,7 @@ On harbour.txt, `keep mother winter`, `strike kept` and `choose 1` end like this
 | `take N` | keep a suggestion's words and lines, and go on from there |
 | `draft` | see the kept words as `done` would print them, and whether they fit the sentence patterns |
 | `break WORD...`, `stanza WORD...`, `join WORD...` | have kept words begin a line, begin a stanza, or run on from the word before |
+| `swap WORD` | list the words that would make the draft fit in a kept word's place, struck ones too |
 | `choose N`, `done` | finish with a suggestion, or with just the kept words |
 | `page`, `text` | see the page as it stands, or as it was |
 | `help`, `quit` | list the commands, or leave |
@@ -56,7 +57,8 @@ in the way, and says what to free.
 The *draft* is the kept words, in the page's order, and revising it never gives the partner a turn.
 `break`, `stanza` and `join` give a kept word a *setting*, which holds in the suggestions and in every
 poem that's printed alone, until the word is freed or struck. For those three, a stretch or a line
-means the kept words in it.
+means the kept words in it. `swap` takes single words, and reaches as far as the kept word on either
+side, or the page's end.
 
 A word that's hyphenated across two lines is one word, if the second line begins with a small letter.
 It's typed and suggested without that hyphen, and belongs to the line where it begins. The page can't

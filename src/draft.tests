@@ -47,3 +47,23 @@ test "a draft fits just when the search finds it, for every choice of a small pa
 
   expect fitting > 20  // The page has enough poems to make this a test.
 }
+
+test "a word's reach ends at the next kept word on each side, or at the page's end" {
+  marks: List<Mark> = [:open, :kept, :struck, :kept, :kept, :kept, :open, :struck]
+  expect within_reach(marks, 1) == [0, 2]
+  expect within_reach(marks, 3) == [2]
+  expect within_reach(marks, 4) == []
+  expect within_reach(marks, 5) == [6, 7]
+}
+
+test "the replacements are just the words that would fit, for every draft from a small page" {
+  words = tagged(small_page)
+  for bits in 0..1 << words.size {
+    marks = marks_from(bits, words.size)
+    for word in words_marked(marks, :kept) {
+      expect replacements(words, marks, word) == within_reach(marks, word).filter(other => {
+        fits(words, marks_from(bits - (1 << word) + (1 << other), words.size))
+      })
+    }
+  }
+}

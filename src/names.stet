@@ -15,6 +15,7 @@ pub type NameError =
   | backwards(Text)
   | not_kept(Text)
   | none_kept(Text)
+  | not_one_word(Text)
 
 pub fn Names.new(page: Page) -> Names {
   var by_spelling = Map<Text, List<Size>>()
@@ -55,10 +56,15 @@ pub fn Names.find_kept(self, name: Str, marks: [Mark]) -> List<Size> {
   kept
 }
 
-fn Names.find_kept_word(self, name: Str, marks: [Mark]) -> Size {
-  kept = @candidates(name).filter(index => marks[index] == :kept)
-  if kept.is_empty() { fail NameError.not_kept(name) }
-  only_one(name, kept)
+pub fn Names.find_kept_word(self, name: Str, marks: [Mark]) -> Size {
+  @find_single(name, index => marks[index] == :kept) else fail NameError.not_kept(name)
+}
+
+// The one allowed word that `name` stands for, or none if it only stands for others.
+fn Names.find_single(self, name: Str, is_allowed: fn(Size) -> Bool) -> Size? {
+  if name.starts_with("@") or ends_of(name) is not none { fail NameError.not_one_word(name) }
+  allowed = @candidates(name).filter(index => is_allowed(index))
+  if allowed.is_empty() { none } else { only_one(name, allowed) }
 }
 
 // The words of a stretch or of whole lines, or none if `name` is a single word's.
@@ -125,6 +131,7 @@ pub fn Names.explain(self, problem: NameError) -> List<Text> {
     :backwards(name) => ["{quoted(name)} runs backwards. Name the earlier word first."]
     :not_kept(name) => ["{quoted(name)} isn't kept."]
     :none_kept(name) => ["{quoted(name)} has no kept word."]
+    :not_one_word(name) => ["{quoted(name)} isn't a single word."]
     :ambiguous(name, choices) => {
       question: List<Text> = ["{quoted(name)} could be any of these. Which one?"]
       question + choices.map(index => @in_context(index))

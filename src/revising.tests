@@ -175,3 +175,28 @@ test "a wrong number for take is answered as for choose, and isn't a move" {
   expect reply_to(["draft", "break sea", "take {number}", "undo"])
     == ["There's no move to take back."]
 }
+
+test "swap lists what could replace a word, shows which are struck, and isn't a move" {
+  expect reply_to([keep_sentence, "swap darkness"])
+    == ["Each of these makes the draft fit in place of \"darkness\":", "  stones"]
+  expect reply_to([keep_sentence, "swap the#2"])[1..] == ["  the#3 (struck)"]
+  expect reply_to([keep_sentence, "swap holds"])
+    == ["No word within reach makes the draft fit in place of \"holds\"."]
+  expect reply_to([keep_sentence, "swap darkness", "swap the#2", "swap holds", "undo"])
+    == reply_to(["page"])
+}
+
+fn listed_names(reply: [Text]) -> List<Text> { reply[1..].map(row => printed_words(row)[0]) }
+
+test "swap lists what would mend a draft that doesn't fit" {
+  expect listed_names(reply_to([keep_misfit, "swap a"])) == ["the#2", "the#3"]
+  expect listed_names(reply_to([keep_misfit, "swap darkness"])) == ["boat"]
+}
+
+test "swap needs one kept word" {
+  expect reply_to(["swap sea"]) == ["\"sea\" isn't kept."]
+  expect reply_to([keep_sentence, "swap the"]).size == 3
+  expect reply_to([keep_sentence, "swap old..sea"]) == ["\"old..sea\" isn't a single word."]
+  expect last_reply("1 owl sleeps here", ["keep 1", "swap @1"]) == ["\"@1\" isn't a single word."]
+  expect reply_to([each("swap", "swap sea old a")])[0].starts_with("Type it like this: swap WORD")
+}

@@ -25,12 +25,15 @@ table Command | usage: Str       | purpose: Str {
   break       | "break WORD..."  | "begin a line at each of these kept words"
   stanza      | "stanza WORD..." | "begin a stanza at each of these kept words"
   join        | "join WORD..."   | "run each of these kept words on from the word before it"
+  swap        | "swap WORD"      | "list what could replace a kept word"
   page        | "page"           | "see the page as it stands"
   text        | "text"           | "see the page as it was"
   done        | "done"           | "finish with just the kept words"
   help        | "help"           | "see this list"
   quit        | "quit"           | "leave without a poem"
 }
+
+fn Command.hint(self) -> List<Text> { ["Type it like this: {@usage}"] }
 
 const naming_help: List<Text> = [
   "A WORD is spelled as on the page, and sea#2 is the second \"sea\".",
@@ -69,7 +72,7 @@ pub fn Session.answer(edit self, line: Str) -> List<Text> {
 
   operands = words[1..]
   takes_operands = command.usage != command.name
-  if operands.is_empty() == takes_operands { return ["Type it like this: {command.usage}"] }
+  if operands.is_empty() == takes_operands { return command.hint() }
   @obey(command, operands)
 }
 
@@ -97,6 +100,10 @@ fn Session.obey(edit self, command: Command, operands: [Str]) -> List<Text> {
     :break => @set(operands, :line)
     :stanza => @set(operands, :stanza)
     :join => @set(operands, :run_on)
+    :swap => match operands {
+      [name] => @list_replacements(name)
+      else => command.hint()
+    }
     :page => @position()
     :text => view.marked_page(@page, @board.marks.map(_ => Mark.open))
     :done => @finish_with_kept_words()
@@ -250,6 +257,20 @@ fn Session.set(edit self, names: [Str], setting: Setting) -> List<Text> {
   var revised = @board
   revised.set(words, setting)
   @revise(revised)
+}
+
+fn Session.list_replacements(self, name: Str) -> List<Text> {
+  word = @names.find_kept_word(name, @board.marks) catch problem { return @names.explain(problem) }
+  found = draft.replacements(@reading.words, @board.marks, word)
+  place = "in place of {quoted(@names.of_word(word))}"
+  if found.is_empty() { return ["No word within reach makes the draft fit {place}."] }
+
+  rows = found.map(other => {
+    note = if @board.marks[other] == :struck { " (struck)" } else { "" }
+    "  {@names.of_word(other)}{note}"
+  })
+
+  ["Each of these makes the draft fit {place}:"] + rows
 }
 
 // A revision is one move, and the partner doesn't reply to it.
