@@ -45,6 +45,7 @@ On harbour.txt, `keep mother winter`, `strike kept` and `choose 1` end like this
 | `draft` | see the kept words as `done` would print them, and whether they fit the sentence patterns |
 | `break WORD...`, `stanza WORD...`, `join WORD...` | have kept words begin a line, begin a stanza, or run on from the word before |
 | `swap WORD` | list the words that would make the draft fit in a kept word's place, struck ones too |
+| `swap WORD OTHER` | free WORD and keep OTHER, which takes over its setting |
 | `choose N`, `done` | finish with a suggestion, or with just the kept words |
 | `page`, `text` | see the page as it stands, or as it was |
 | `help`, `quit` | list the commands, or leave |

@@ -65,6 +65,14 @@ pub fn Board.set(edit self, words: [Size], setting: Setting) {
   for word in words { @settings[word] = setting }
 }
 
+// Frees a word and keeps another, which takes over its setting.
+pub fn Board.swap(edit self, reading: Reading, word: Size, other: Size) {
+  @marks[word] = :open
+  @marks[other] = :kept
+  @settings[other] = @settings[word].take()
+  @offers = reading.suggest(@marks, @seed, @offers)
+}
+
 // Makes this offer the draft, with its lines as the writer sees them.
 pub fn Board.adopt(edit self, reading: Reading, offer: Offer) {
   // Marking searches again if the list is short, and a change of settings alone mustn't do that.

@@ -16,6 +16,7 @@ pub type NameError =
   | not_kept(Text)
   | none_kept(Text)
   | not_one_word(Text)
+  | out_of_reach(Text)
 
 pub fn Names.new(page: Page) -> Names {
   var by_spelling = Map<Text, List<Size>>()
@@ -58,6 +59,10 @@ pub fn Names.find_kept(self, name: Str, marks: [Mark]) -> List<Size> {
 
 pub fn Names.find_kept_word(self, name: Str, marks: [Mark]) -> Size {
   @find_single(name, index => marks[index] == :kept) else fail NameError.not_kept(name)
+}
+
+pub fn Names.find_within(self, name: Str, reach: Set<Size>) -> Size {
+  @find_single(name, index => reach.has(index)) else fail NameError.out_of_reach(name)
 }
 
 // The one allowed word that `name` stands for, or none if it only stands for others.
@@ -132,6 +137,9 @@ pub fn Names.explain(self, problem: NameError) -> List<Text> {
     :not_kept(name) => ["{quoted(name)} isn't kept."]
     :none_kept(name) => ["{quoted(name)} has no kept word."]
     :not_one_word(name) => ["{quoted(name)} isn't a single word."]
+    :out_of_reach(name) => [
+      "{quoted(name)} isn't within reach. Name another word between the kept ones on either side.",
+    ]
     :ambiguous(name, choices) => {
       question: List<Text> = ["{quoted(name)} could be any of these. Which one?"]
       question + choices.map(index => @in_context(index))

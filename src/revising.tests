@@ -172,7 +172,7 @@ test "a wrong number for take is answered as for choose, and isn't a move" {
   number = each("9", "0", "x", "1 2")
   expect reply_to(["take {number}"])[0] == "No poem has that number."
   expect reply_to(["take {number}"]) == reply_to(["choose {number}"])
-  expect reply_to(["draft", "break sea", "take {number}", "undo"])
+  expect reply_to(["draft", "swap sea", "break sea", "take {number}", "undo"])
     == ["There's no move to take back."]
 }
 
@@ -198,5 +198,46 @@ test "swap needs one kept word" {
   expect reply_to([keep_sentence, "swap the"]).size == 3
   expect reply_to([keep_sentence, "swap old..sea"]) == ["\"old..sea\" isn't a single word."]
   expect last_reply("1 owl sleeps here", ["keep 1", "swap @1"]) == ["\"@1\" isn't a single word."]
-  expect reply_to([each("swap", "swap sea old a")])[0].starts_with("Type it like this: swap WORD")
+  expect reply_to([each("swap", "swap sea old a")]) == ["Type it like this: swap WORD [OTHER]"]
+}
+
+test "a word that's swapped in takes over the setting, and the partner has no turn" {
+  moves: List<Str> = [keep_misfit, "break darkness", "swap darkness boat"]
+  expect reply_to([keep_misfit, "draft"]).last() == not_fitting
+  expect printed_draft(reply_to(moves)) == "The sea holds a / boat"
+  expect reply_to(moves).has(fitting)
+
+  before = reply_to([keep_misfit, "page"])
+  expect reply_to(moves + ["page"])[..2]
+    == [before[0].replace("boat", "[boat]"), before[1].replace("[darkness]", "darkness")]
+  expect draft_after(moves + ["undo"]) == "The sea holds a / darkness"
+}
+
+test "a word that's out of reach isn't swapped in" {
+  other = each("stones", "sea", "holds", "the")
+  expect reply_to([keep_misfit, "swap sea {other}"])[0]
+    .starts_with("\"{other}\" isn't within reach.")
+  expect reply_to([keep_misfit, "swap sea {other}", "page"]) == reply_to([keep_misfit, "page"])
+  expect reply_to([keep_misfit, "swap sea {other}", "undo"]) == reply_to(["page"])
+}
+
+test "a word can be swapped in though it's struck, and though the draft then doesn't fit" {
+  expect not reply_to([keep_misfit, "page"])[0].contains("island")
+  reply = reply_to([keep_misfit, "swap darkness island"])
+  expect printed_draft(reply) == "The sea holds a island" and reply.has(not_fitting)
+
+  mended = reply_to([keep_misfit, "swap darkness island", "swap a an"])
+  expect printed_draft(mended) == "The sea holds an island" and mended.has(fitting)
+}
+
+test "a repeated OTHER is asked about among those within reach" {
+  expect listed_names(reply_to([keep_misfit, "swap a the"])) == ["the#2", "the#3"]
+  expect printed_draft(reply_to([keep_sentence, "swap the#2 the"]))
+    == "The sea holds / the darkness"
+  expect reply_to([keep_misfit, "swap a boat..an"]) == ["\"boat..an\" isn't a single word."]
+}
+
+test "help lists the commands for a draft" {
+  listed = reply_to(["help"]).map(row => printed_words(row)[0])
+  expect listed.has(each("draft", "break", "stanza", "join", "take", "swap"))
 }

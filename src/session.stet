@@ -11,26 +11,26 @@ import ./partner { Move, Plan }
 import ./suggestions { Offer, Reading }
 import ./view
 
-table Command | usage: Str       | purpose: Str {
-  keep        | "keep WORD..."   | "keep words for the poem"
-  strike      | "strike WORD..." | "strike words out"
-  free        | "free WORD..."   | "make kept or struck words undecided again, without using a turn"
-  pass        | "pass"           | "let me take a turn"
-  undo        | "undo"           | "take back your last move, and my reply"
-  more        | "more"           | "ask for other poems"
-  show        | "show N"         | "see poem N on the emptied page"
-  choose      | "choose N"       | "finish with poem N"
-  take        | "take N"         | "keep the words and lines of poem N as your draft, and go on"
-  draft       | "draft"          | "see the kept words as a poem, and whether they fit my patterns"
-  break       | "break WORD..."  | "begin a line at each of these kept words"
-  stanza      | "stanza WORD..." | "begin a stanza at each of these kept words"
-  join        | "join WORD..."   | "run each of these kept words on from the word before it"
-  swap        | "swap WORD"      | "list what could replace a kept word"
-  page        | "page"           | "see the page as it stands"
-  text        | "text"           | "see the page as it was"
-  done        | "done"           | "finish with just the kept words"
-  help        | "help"           | "see this list"
-  quit        | "quit"           | "leave without a poem"
+table Command | usage: Str          | purpose: Str {
+  keep        | "keep WORD..."      | "keep words for the poem"
+  strike      | "strike WORD..."    | "strike words out"
+  free        | "free WORD..."      | "make kept or struck words undecided again, without using a turn"
+  pass        | "pass"              | "let me take a turn"
+  undo        | "undo"              | "take back your last move, and my reply"
+  more        | "more"              | "ask for other poems"
+  show        | "show N"            | "see poem N on the emptied page"
+  choose      | "choose N"          | "finish with poem N"
+  take        | "take N"            | "keep the words and lines of poem N as your draft, and go on"
+  draft       | "draft"             | "see the kept words as a poem, and whether they fit my patterns"
+  break       | "break WORD..."     | "begin a line at each of these kept words"
+  stanza      | "stanza WORD..."    | "begin a stanza at each of these kept words"
+  join        | "join WORD..."      | "run each of these kept words on from the word before it"
+  swap        | "swap WORD [OTHER]" | "list what could replace a kept word, or replace it with OTHER"
+  page        | "page"              | "see the page as it stands"
+  text        | "text"              | "see the page as it was"
+  done        | "done"              | "finish with just the kept words"
+  help        | "help"              | "see this list"
+  quit        | "quit"              | "leave without a poem"
 }
 
 fn Command.hint(self) -> List<Text> { ["Type it like this: {@usage}"] }
@@ -82,7 +82,7 @@ fn Session.obey(edit self, command: Command, operands: [Str]) -> List<Text> {
   claim if command is not :keep | :strike | :pass { partner.take_turn never called }
 
   // Looking, asking for more and finishing leave every mark alone.
-  claim if command is not :keep | :strike | :free | :pass | :undo | :take {
+  claim if command is not :keep | :strike | :free | :pass | :undo | :take | :swap {
     @board.marks == old @board.marks
   }
 
@@ -102,12 +102,13 @@ fn Session.obey(edit self, command: Command, operands: [Str]) -> List<Text> {
     :join => @set(operands, :run_on)
     :swap => match operands {
       [name] => @list_replacements(name)
+      [name, other_name] => @swap(name, other_name)
       else => command.hint()
     }
     :page => @position()
     :text => view.marked_page(@page, @board.marks.map(_ => Mark.open))
     :done => @finish_with_kept_words()
-    :help => Command.all.map(each => "  {each.usage.pad_end(16)}{each.purpose}") + naming_help
+    :help => Command.all.map(each => "  {each.usage.pad_end(19)}{each.purpose}") + naming_help
     :quit => {
       @is_over = true
       []
@@ -271,6 +272,16 @@ fn Session.list_replacements(self, name: Str) -> List<Text> {
   })
 
   ["Each of these makes the draft fit {place}:"] + rows
+}
+
+fn Session.swap(edit self, name: Str, other_name: Str) -> List<Text> {
+  word = @names.find_kept_word(name, @board.marks) catch problem { return @names.explain(problem) }
+  reach = Set.of(draft.within_reach(@board.marks, word))
+  other = @names.find_within(other_name, reach) catch problem { return @names.explain(problem) }
+
+  var revised = @board
+  revised.swap(@reading, word, other)
+  @revise(revised)
 }
 
 // A revision is one move, and the partner doesn't reply to it.
