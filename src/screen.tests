@@ -1,4 +1,5 @@
 // Reads a reply back from its printed lines alone, as a writer would.
+import ./marks { Mark }
 import ./page { Page }
 import ./session { Session }
 
@@ -8,6 +9,16 @@ pub fn last_reply(prose: Str, lines: [Str]) -> List<Text> {
   var session = Session.new(page), reply = List<Text>()
   for line in lines { reply = session.answer(line) }
   reply
+}
+
+// The marks in a reply to `page`, for a page of up to nine lines.
+pub fn shown_marks(reply: [Text]) -> List<Mark> {
+  rows = reply.split_where(line => line.is_empty())[0]
+  rows.flat_map(row => printed_words(row["1 | ".size..])).map(word => mark_shown(word))
+}
+
+fn mark_shown(word: Str) -> Mark {
+  if word.starts_with("[") { :kept } else if word.starts_with("·") { :struck } else { :open }
 }
 
 // The words of a poem, with "/" between its lines and "//" between its stanzas.

@@ -1,7 +1,7 @@
 // Plays generated games, and checks each turn against the rules using only what's printed.
 import ./marks { Mark }
 import ./page { Page }
-import ./screen { Listed, advised_commands, has_new_poem, listed_poems, printed_words }
+import ./screen { Listed, advised_commands, has_new_poem, listed_poems, printed_words, shown_marks }
 import ./session { Session }
 
 // One word is repeated, so that the advice has to number it. No pattern has a place for "most".
@@ -22,16 +22,7 @@ data Screen { marks: List<Mark>, poems: List<Listed>, advice: List<Text> }
 
 fn look_at(edit session: Session) -> Screen {
   reply = session.answer("page")
-  shown = reply[..3].flat_map(line => printed_words(line["1 | ".size..]))
-  Screen {
-    marks: shown.map(word => mark_shown(word)),
-    poems: listed_poems(reply),
-    advice: advised_commands(reply),
-  }
-}
-
-fn mark_shown(word: Str) -> Mark {
-  if word.starts_with("[") { :kept } else if word.starts_with("·") { :struck } else { :open }
+  Screen { marks: shown_marks(reply), poems: listed_poems(reply), advice: advised_commands(reply) }
 }
 
 table verb_for(mark: Mark) -> Str {
