@@ -187,3 +187,9 @@ test "settings hold through a game that's played until it ends by itself" {
   opening: List<Step> = [:adopt(each(1, 2, 3)), :set(each(Verb.all), 1), :swap(2, 0)]
   expect_game_to_match_model(opening + [:undo] + List.filled(6, Step.pass))
 }
+
+// Generated games seldom come back to a word that was set.
+test "whatever happens to a word with a setting, it has the right one when it's kept again" {
+  event: Step = each(Step.free(2), :strike(2), :swap(0, 0), :adopt(1), :undo)
+  expect_game_to_match_model([:keep(2), :set(each(Verb.all), 0), event, :keep(2), :keep(1)])
+}

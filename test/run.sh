@@ -32,3 +32,12 @@ expect_text 'The poem:'
 tail -n 503 out | sed -n 2p | grep -q ' moth-$'
 tail -n 503 out | sed -n 3p | grep -q "^er's"
 tail -n 3 out | sed -n 1p | grep -q '^.\{29\}U\.S\.'
+
+# A draft of 2,500 words, whose first word has the other 2,500 within reach.
+yes 'The wind tore the shutters' | head -n 1000 > plain
+printf 'keep @501-1000\nswap the#1001\nswap the#1001 the#1\nstanza @1000\ndone\n' | "$PROGRAM" plain > out
+[ "$(grep -c '^  [Tt]he#' out)" -eq 1000 ]
+expect_text 'The draft fits the sentence patterns.'
+sed -n '/^The poem:/,/^---/p' out > alone
+[ "$(grep -c '^    The wind tore the shutters$' alone)" -eq 498 ]
+[ "$(tail -n 11 alone | tr -d ' ' | tr '\n' /)" = 'The//wind//tore//the//shutters//--------------------------/' ]
