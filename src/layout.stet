@@ -18,6 +18,8 @@ pub fn lines(words: [Size], settings: [Setting]) -> List<List<Size>> {
 
   var laid = List<List<Size>>()
   for at, word in words {
+    invariant read_through(laid) == words[..at]
+
     line_ends = if at == 0 { 1 } else { settings[at].line_ends }
     laid.grow_by(line_ends, [])
     laid[laid.size - 1].push(word)

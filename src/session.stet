@@ -286,6 +286,8 @@ fn Session.swap(edit self, name: Str, other_name: Str) -> List<Text> {
 
 // A revision is one move, and the partner doesn't reply to it.
 fn Session.revise(edit self, take revised: Board) -> List<Text> {
+  proved require revised.is_true_to(@reading)
+
   if revised == @board { return ["That changes nothing."] }
   @earlier.push(@board)
   @board = revised
