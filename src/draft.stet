@@ -1,10 +1,16 @@
 // The draft is the kept words, in the page's order. This checks it against the sentence patterns.
-import ./grammar { State }
+part proofs/draft
+
+import ./grammar { Part, Sound, State }
 import ./marks { Mark, words_marked }
+import ./paths { Pick, is_poem, state_after }
 import ./tagger { Tagged }
 
 // Whether the kept words alone are one or more whole sentences.
 pub fn fits(words: [Tagged], marks: [Mark]) -> Bool {
+  claim result == is_poem(words_marked(marks, :kept), words)
+
+  proof none_read(words)
   can_finish([:start], words_marked(marks, :kept), words)
 }
 
@@ -24,7 +30,7 @@ pub fn replacements(words: [Tagged], marks: [Mark], word: Size) -> List<Size> {
   // Words that lead to the same states share a verdict, so a long draft isn't read for each one.
   var verdicts = Map<List<State>, Bool>(), found = List<Size>()
   for other in within_reach(marks, word) {
-    states = read_word(before, words[other])
+    states = read_word(before, other, words)
     if not verdicts.has(states) { verdicts[states] = can_finish(states, rest, words) }
     if verdicts[states] { found.push(other) }
   }
@@ -34,20 +40,64 @@ pub fn replacements(words: [Tagged], marks: [Mark], word: Size) -> List<Size> {
 
 // Whether the rest of a poem ends a sentence, when it's read from one of these states.
 fn can_finish(states: [State], rest: [Size], words: [Tagged]) -> Bool {
-  read_on(states, rest, words).any(state => state is :whole(_))
+  claim every front: List<Size> {
+    if front.size + rest.size <= Size.max_items() and are_reached(states, front, words) {
+      result == is_poem(front + rest, words)
+    }
+  }
+
+  ends = read_on(states, rest, words)
+  prove every poem: List<Size> {
+    if are_reached(ends, poem, words) {
+      ends.any(state => state is :whole(_)) == is_poem(poem, words)
+    }
+  } by {
+    all_read(ends, poem, words)
+  }
+
+  ends.any(state => state is :whole(_))
 }
 
 // Every state that the grammar can be in after these words, however each of them is read.
 fn read_on(from: [State], positions: [Size], words: [Tagged]) -> List<State> {
+  claim every front: List<Size> {
+    if front.size + positions.size <= Size.max_items() and are_reached(from, front, words) {
+      are_reached(result, front + positions, words)
+    }
+  }
+
   var states = from.list()
-  for position in positions { states = read_word(states, words[position]) }
+  for at, position in positions {
+    invariant every front: List<Size> {
+      if front.size + positions.size <= Size.max_items() and are_reached(from, front, words) {
+        are_reached(states, front + positions[..at], words)
+      }
+    }
+
+    states = read_word(states, position, words)
+    prove every front: List<Size> {
+      front + positions[..at] + [position] == front + positions[..at + 1]
+    }
+  }
+
   states
 }
 
-fn read_word(states: [State], word: Tagged) -> List<State> {
+fn read_word(states: [State], position: Size, words: [Tagged]) -> List<State> {
+  claim every front: List<Size> {
+    if are_reached(states, front, words) { are_reached(result, front + [position], words) }
+  }
+
+  word = words[position]
   var reached = List<State>()
-  for state in states {
-    for guess in word.guesses {
+  for at, state in states {
+    for number, guess in word.guesses {
+      invariant every next: State {
+        reached.has(next)
+          == ((any earlier in states[..at] { can_step(earlier, word, next) })
+            or any each in word.guesses[..number] { steps(state, each.part, word.sound, next) })
+      }
+
       if state.next(guess.part, word.sound) is some(next) { reached.push_unique(next) }
 
       // A new sentence can follow a whole one.
@@ -55,6 +105,12 @@ fn read_word(states: [State], word: Tagged) -> List<State> {
         reached.push_unique(next)
       }
     }
+  }
+
+  prove every front: List<Size> {
+    if are_reached(states, front, words) { are_reached(reached, front + [position], words) }
+  } by {
+    if front.size < Size.max_items() { one_more_read(states, reached, front, position, words) }
   }
 
   reached

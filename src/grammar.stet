@@ -104,6 +104,12 @@ pub type State =
 
 // The state after one more word, or none if no pattern has such a word there.
 pub fn State.next(self, part: Part, sound: Sound) -> State? {
+  decreases match self {
+    :start => 2
+    :joined | :after_subject_noun(_) => 1
+    else => 0
+  }
+
   match self {
     :start => match part {
       :conjunction => :joined
