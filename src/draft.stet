@@ -2,36 +2,84 @@
 part proofs/draft
 
 import ./grammar { Part, Sound, State }
-import ./marks { Mark, words_marked }
+import ./marks { Mark, draft_is_unique, is_draft, swapped, words_marked }
 import ./paths { Pick, is_poem, state_after }
 import ./tagger { Tagged }
 
+spec fn has_fitting_draft(words: [Tagged], marks: [Mark]) -> Bool {
+  opaque
+  any poem: List<Size> { is_draft(poem, marks) and is_poem(poem, words) }
+}
+
+// Whether `other` is another word of the page, with no kept word from just past `word` up to it.
+spec fn is_within_reach(marks: [Mark], word: Size, other: Size) -> Bool {
+  other < marks.size and other != word and every at, mark in marks {
+    if word < at <= other or other <= at < word { mark != :kept }
+  }
+}
+
 // Whether the kept words alone are one or more whole sentences.
 pub fn fits(words: [Tagged], marks: [Mark]) -> Bool {
-  claim result == is_poem(words_marked(marks, :kept), words)
+  claim result == has_fitting_draft(words, marks)
 
+  kept = words_marked(marks, :kept)
   proof none_read(words)
-  can_finish([:start], words_marked(marks, :kept), words)
+  proof by_draft(kept, words, marks)
+  can_finish([:start], kept, words)
 }
 
 // The other words that stand between the kept ones on either side of this word, or the page's ends.
 pub fn within_reach(marks: [Mark], word: Size) -> List<Size> {
+  claim every other: Size { result.has(other) == is_within_reach(marks, word, other) }
+  claim every at in 1..result.size { result[at - 1] < result[at] }
+
   from = marks[..word].find_last_where(mark => mark == :kept).map(before => before + 1) else 0
   to = marks[word + 1..].find(:kept).map(skipped => word + 1 + skipped) else marks.size
-  List.filled_by(to - from, offset => Size(from + offset)).filter(other => other != word)
+  stretch = List.filled_by(to - from, offset => Size(from + offset))
+  prove every other: Size {
+    is_within_reach(marks, word, other) == (from <= other < to and other != word)
+  }
+
+  prove every other: Size {
+    if from <= other < to { stretch[other - from] == other }
+  }
+
+  prove every other: Size { stretch.has(other) == (from <= other < to) }
+  stretch.filter(other => other != word)
 }
 
 // The words within reach that would make the draft fit, in the place of this kept one.
 pub fn replacements(words: [Tagged], marks: [Mark], word: Size) -> List<Size> {
+  claim every other: Size {
+    result.has(other)
+      == (is_within_reach(marks, word, other)
+        and has_fitting_draft(words, swapped(marks, word, other)))
+  }
+
   kept = words_marked(marks, :kept)
-  before = read_on([:start], kept.filter(each => each < word), words)
-  rest = kept.filter(each => each > word)
+  place = kept.find(word) else panic("only a kept word can be replaced")
+  front = kept[..place]
+  rest = kept[place + 1..]
+  before = read_on([:start], front, words)
+  reach = within_reach(marks, word)
+  proof none_read(words)
+  prove are_reached(before, front, words)
 
   // Words that lead to the same states share a verdict, so a long draft isn't read for each one.
   var verdicts = Map<List<State>, Bool>(), found = List<Size>()
-  for other in within_reach(marks, word) {
+  for at, other in reach {
+    invariant every states, verdict in verdicts { is_verdict(verdict, states, rest, words) }
+    invariant every each: Size {
+      found.has(each)
+        == (reach[..at].has(each) and has_fitting_draft(words, swapped(marks, word, each)))
+    }
+
     states = read_word(before, other, words)
     if not verdicts.has(states) { verdicts[states] = can_finish(states, rest, words) }
+    proof swapped_draft(kept, place, marks, other)
+    proof by_draft(front + [other] + rest, words, swapped(marks, word, other))
+    prove are_reached(states, front + [other], words)
+    prove verdicts[states] == is_poem(front + [other] + rest, words)
     if verdicts[states] { found.push(other) }
   }
 
@@ -40,11 +88,7 @@ pub fn replacements(words: [Tagged], marks: [Mark], word: Size) -> List<Size> {
 
 // Whether the rest of a poem ends a sentence, when it's read from one of these states.
 fn can_finish(states: [State], rest: [Size], words: [Tagged]) -> Bool {
-  claim every front: List<Size> {
-    if front.size + rest.size <= Size.max_items() and are_reached(states, front, words) {
-      result == is_poem(front + rest, words)
-    }
-  }
+  claim is_verdict(result, states, rest, words)
 
   ends = read_on(states, rest, words)
   prove every poem: List<Size> {

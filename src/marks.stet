@@ -28,6 +28,30 @@ pub spec fn honors(poem: [Size], marks: [Mark]) -> Bool {
     })
 }
 
+// Whether the poem is just the kept words, in the page's order.
+pub spec fn is_draft(poem: [Size], marks: [Mark]) -> Bool {
+  honors(poem, marks) and every word in poem { marks.get(word) == :kept }
+}
+
+// There's only one way to put the same words in the page's order.
+pub proof fn draft_is_unique(one: [Size], other: [Size], marks: [Mark]) {
+  require is_draft(one, marks) and is_draft(other, marks)
+  claim one == other
+
+  same_members_sorted(one, other, (a, b) => a < b)
+}
+
+// The marks once a word is freed and another is kept.
+pub spec fn swapped(marks: [Mark], word: Size, other: Size) -> [Mark] {
+  range_list(0, marks.size).map(at => if at == other {
+    Mark.kept
+  } else if at == word {
+    Mark.open
+  } else {
+    marks.get(at) else Mark.open
+  })
+}
+
 pub fn is_honored(poem: [Size], marks: [Mark]) -> Bool {
   claim result == honors(poem, marks)
 

@@ -17,6 +17,15 @@ spec fn are_reached(states: [State], positions: [Size], words: [Tagged]) -> Bool
   }
 }
 
+// Whether this says rightly if a poem fits, when it begins in a way that leads to these states.
+spec fn is_verdict(verdict: Bool, states: [State], rest: [Size], words: [Tagged]) -> Bool {
+  every front: List<Size> {
+    if front.size + rest.size <= Size.max_items() and are_reached(states, front, words) {
+      verdict == is_poem(front + rest, words)
+    }
+  }
+}
+
 spec fn steps(state: State, part: Part, sound: Sound, next: State) -> Bool {
   state.next(part, sound) == next or (state is :whole(_) and State.start.next(part, sound) == next)
 }
@@ -120,5 +129,39 @@ proof fn step_back(front: [Size], position: Size, words: [Tagged], next: State) 
       by_path(earlier, front, words, state)
       prove can_step(state, words[position], next)
     }
+  }
+}
+
+proof fn by_draft(poem: [Size], words: [Tagged], marks: [Mark]) {
+  require poem.size <= Size.max_items() and is_draft(poem, marks)
+  claim has_fitting_draft(words, marks) == is_poem(poem, words)
+
+  prove every rival: List<Size> {
+    if is_draft(rival, marks) { rival == poem }
+  } by {
+    draft_is_unique(rival, poem, marks)
+  }
+}
+
+proof fn swapped_draft(kept: [Size], place: Size, marks: [Mark], other: Size) {
+  require is_draft(kept, marks) and place < kept.size and is_within_reach(marks, kept[place], other)
+  claim is_draft(kept[..place] + [other] + kept[place + 1..], swapped(marks, kept[place], other))
+
+  poem = kept[..place] + [other] + kept[place + 1..]
+  after = swapped(marks, kept[place], other)
+  prove if place > 0 { kept[place - 1] < other }
+  prove if place + 1 < kept.size { other < kept[place + 1] }
+  prove every at in 0..kept.size {
+    poem[at] == if at == place { other } else { kept[at] }
+  }
+
+  prove every at in 1..poem.size { poem[at - 1] < poem[at] }
+  prove every at in 0..kept.size {
+    if at != place { kept[at] != kept[place] }
+  }
+
+  prove every word in poem { after.get(word) == :kept }
+  prove every word in 0..after.size {
+    if after[word] == :kept { poem.has(word) }
   }
 }
