@@ -1,6 +1,6 @@
 // The state of play: the marks, the writer's settings, and the poems on offer for just those marks.
 import ./layout { Setting }
-import ./marks { Mark, honors, words_marked }
+import ./marks { Mark, honors, is_draft, swapped, words_marked }
 import ./page { Page }
 import ./paths { has_poem, is_poem }
 import ./suggestions { Offer, Reading, are_varied }
@@ -14,6 +14,10 @@ pub type Board {
 }
   // No offer is ever left over from earlier marks.
   claim every offer in @offers { honors(offer.words, @marks) }
+
+  // Only a kept word has a setting.
+  claim @settings.size == @marks.size
+    and every word, setting in @settings { setting is none or @marks[word] == :kept }
 
 // The offers fit the sentence patterns and differ from each other, and there is one if any poem
 // obeys the marks.
@@ -52,6 +56,9 @@ pub fn Board.mark(edit self, reading: Reading, words: [Size], mark: Mark) {
   }
 
   claim if (old self).is_true_to(reading) { @is_true_to(reading) }
+  claim every word, setting in old @settings {
+    if @marks[word] == :kept { @settings[word] == setting }
+  }
 
   for word in words {
     @marks[word] = mark
@@ -62,11 +69,24 @@ pub fn Board.mark(edit self, reading: Reading, words: [Size], mark: Mark) {
 }
 
 pub fn Board.set(edit self, words: [Size], setting: Setting) {
+  require words.all(word => @marks[word] == :kept)
+  claim identical(self, Board { ..old self, settings: @settings })
+  claim every word in 0..@marks.size {
+    @settings[word] == if words.has(word) { setting } else { (old @settings)[word] }
+  }
+
   for word in words { @settings[word] = setting }
 }
 
 // Frees a word and keeps another, which takes over its setting.
 pub fn Board.swap(edit self, reading: Reading, word: Size, other: Size) {
+  require @marks[word] == :kept and @marks[other] != :kept
+  claim @marks == swapped(old @marks, word, other)
+  claim @settings[other] == (old @settings)[word]
+  claim every each, setting in old @settings {
+    if each != word and each != other { @settings[each] == setting }
+  }
+
   @marks[word] = :open
   @marks[other] = :kept
   @settings[other] = @settings[word].take()
@@ -75,6 +95,11 @@ pub fn Board.swap(edit self, reading: Reading, word: Size, other: Size) {
 
 // Makes this offer the draft, with its lines as the writer sees them.
 pub fn Board.adopt(edit self, reading: Reading, offer: Offer) {
+  proved require @offers.has(offer)
+  claim is_draft(offer.words, @marks)
+  claim every word, mark in old @marks { offer.words.has(word) or @marks[word] == mark }
+  claim if @marks == old @marks { identical(self, Board { ..old self, settings: @settings }) }
+
   // Marking searches again if the list is short, and a change of settings alone mustn't do that.
   if offer.words.any(word => @marks[word] != :kept) { @mark(reading, offer.words, :kept) }
 

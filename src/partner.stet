@@ -27,6 +27,8 @@ pub fn take_turn(edit board: Board, reading: Reading, plan: Plan) -> Move {
     if mark != :open { board.marks[word] == mark }
   }
 
+  claim board.settings == old board.settings
+
   // The partner never spoils the last poem.
   claim if not (old board.offers).is_empty() { not board.offers.is_empty() }
 

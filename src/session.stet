@@ -86,6 +86,13 @@ fn Session.obey(edit self, command: Command, operands: [Str]) -> List<Text> {
     @board.marks == old @board.marks
   }
 
+  // Revising never ends the game, and a setting never changes the suggestions.
+  claim if command is :draft | :break | :stanza | :join | :take | :swap { @is_over == old @is_over }
+  claim if command is :draft | :break | :stanza | :join
+      or (command is :swap and operands.size == 1) {
+    @board.offers == old @board.offers and @board.marks == old @board.marks
+  }
+
   match command {
     :keep => @mark(operands, :kept)
     :strike => @mark(operands, :struck)
@@ -244,6 +251,8 @@ fn Session.verdict(self) -> Text {
 }
 
 fn Session.adopt(edit self, offer: Offer) -> List<Text> {
+  proved require @board.offers.has(offer)
+
   var revised = @board
   revised.adopt(@reading, offer)
   @revise(revised)
