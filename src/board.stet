@@ -1,5 +1,5 @@
 // The state of play: the marks, the writer's settings, and the poems on offer for just those marks.
-import ./layout { Setting }
+import ./layout { Setting, obeys, read_through }
 import ./marks { Mark, honors, is_draft, swapped, words_marked }
 import ./page { Page }
 import ./paths { has_poem, is_poem }
@@ -96,15 +96,25 @@ pub fn Board.swap(edit self, reading: Reading, word: Size, other: Size) {
 // Makes this offer the draft, with its lines as the writer sees them.
 pub fn Board.adopt(edit self, reading: Reading, offer: Offer) {
   proved require @offers.has(offer)
-  claim is_draft(offer.words, @marks)
+  claim @has_adopted((old self).as_set(offer))
   claim every word, mark in old @marks { offer.words.has(word) or @marks[word] == mark }
   claim if @marks == old @marks { identical(self, Board { ..old self, settings: @settings }) }
 
+  shown = @as_set(offer)
+
   // Marking searches again if the list is short, and a change of settings alone mustn't do that.
   if offer.words.any(word => @marks[word] != :kept) { @mark(reading, offer.words, :kept) }
+  for at in 1..offer.words.size {
+    invariant every done in 1..at { @settings[offer.words[done]] == shown.settings[done] }
 
-  shown = @as_set(offer)
-  for at in 1..offer.words.size { @settings[offer.words[at]] = shown.settings[at] }
+    @settings[offer.words[at]] = shown.settings[at]
+  }
+}
+
+// Whether the draft has just the offer's words, and each but the first has its setting from there.
+pub spec fn Board.has_adopted(self, offer: Offer) -> Bool {
+  is_draft(offer.words, @marks)
+    and every at in 1..offer.words.size { @settings[offer.words[at]] == offer.settings[at] }
 }
 
 // The offer as the writer sees it.
@@ -113,8 +123,23 @@ pub fn Board.as_set(self, offer: Offer) -> Offer {
 }
 
 pub fn Board.draft_lines(self, page: Page) -> List<List<Size>> {
+  claim is_draft(read_through(result), @marks) and obeys(result, @settings)
+  claim every offer: Offer {
+    if @has_adopted(offer) { result == layout.lines_for(offer.words, offer.settings) }
+  }
+
   kept = words_marked(@marks, :kept)
-  layout.lines(kept, @overruled(kept, layout.as_on_page(page, kept)))
+  settings = @overruled(kept, layout.as_on_page(page, kept))
+  prove every offer: Offer {
+    if @has_adopted(offer) {
+      layout.lines_for(kept, settings) == layout.lines_for(offer.words, offer.settings)
+    }
+  } by {
+    marks.draft_is_unique(kept, offer.words, @marks)
+    layout.first_is_ignored(kept, settings, offer.settings)
+  }
+
+  layout.lines(kept, settings)
 }
 
 // For each word, the writer's setting if it has one, and otherwise the usual one.

@@ -2,7 +2,7 @@
 import unicode
 import ./board { Board }
 import ./draft
-import ./layout { Setting, read_through }
+import ./layout { Setting, obeys, read_through }
 import ./marks { Mark, honors }
 import ./names { Names, quoted }
 import ./obstacles { Obstacle }
@@ -253,9 +253,19 @@ fn Session.verdict(self) -> Text {
 fn Session.adopt(edit self, offer: Offer) -> List<Text> {
   proved require @board.offers.has(offer)
 
+  // `done` then has the lines that `choose` would have had.
+  claim if @board.draft_lines(@page) returns drafted
+      and (old @board).as_set(offer).lines() returns chosen {
+    drafted == chosen
+  }
+
+  spec shown = @board.as_set(offer)
   var revised = @board
   revised.adopt(@reading, offer)
-  @revise(revised)
+  prove revised.has_adopted(shown)
+  reply = @revise(revised)
+  prove @board.has_adopted(shown)
+  reply
 }
 
 // If any of the names is unclear or isn't kept, no word is set.
@@ -296,6 +306,7 @@ fn Session.swap(edit self, name: Str, other_name: Str) -> List<Text> {
 // A revision is one move, and the partner doesn't reply to it.
 fn Session.revise(edit self, take revised: Board) -> List<Text> {
   proved require revised.is_true_to(@reading)
+  claim @board == revised
 
   if revised == @board { return ["That changes nothing."] }
   @earlier.push(@board)
@@ -312,7 +323,7 @@ fn Session.finish_with_kept_words(edit self) -> List<Text> {
 }
 
 fn Session.finish(edit self, poem: [List<Size>]) -> List<Text> {
-  proved require honors(read_through(poem), @board.marks)
+  proved require honors(read_through(poem), @board.marks) and obeys(poem, @board.settings)
 
   @is_over = true
   ["The poem:"] + @laid_out(poem)
@@ -320,7 +331,7 @@ fn Session.finish(edit self, poem: [List<Size>]) -> List<Text> {
 
 // Every poem that's shown or finished with is printed here.
 fn Session.laid_out(self, poem: [List<Size>]) -> List<Text> {
-  proved require honors(read_through(poem), @board.marks)
+  proved require honors(read_through(poem), @board.marks) and obeys(poem, @board.settings)
 
   view.alone_and_in_place(@page, poem)
 }
