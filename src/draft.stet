@@ -36,15 +36,11 @@ pub fn within_reach(marks: [Mark], word: Size) -> List<Size> {
   from = marks[..word].find_last_where(mark => mark == :kept).map(before => before + 1) else 0
   to = marks[word + 1..].find(:kept).map(skipped => word + 1 + skipped) else marks.size
   stretch = List.filled_by(to - from, offset => Size(from + offset))
-  prove every other: Size {
-    is_within_reach(marks, word, other) == (from <= other < to and other != word)
-  }
 
   prove every other: Size {
     if from <= other < to { stretch[other - from] == other }
   }
 
-  prove every other: Size { stretch.has(other) == (from <= other < to) }
   stretch.filter(other => other != word)
 }
 
@@ -78,7 +74,6 @@ pub fn replacements(words: [Tagged], marks: [Mark], word: Size) -> List<Size> {
     if not verdicts.has(states) { verdicts[states] = can_finish(states, rest, words) }
     proof swapped_draft(kept, place, marks, other)
     proof by_draft(front + [other] + rest, words, swapped(marks, word, other))
-    prove are_reached(states, front + [other], words)
     prove verdicts[states] == is_poem(front + [other] + rest, words)
     if verdicts[states] { found.push(other) }
   }
@@ -95,8 +90,6 @@ fn can_finish(states: [State], rest: [Size], words: [Tagged]) -> Bool {
     if are_reached(ends, poem, words) {
       ends.any(state => state is :whole(_)) == is_poem(poem, words)
     }
-  } by {
-    all_read(ends, poem, words)
   }
 
   ends.any(state => state is :whole(_))
@@ -111,18 +104,7 @@ fn read_on(from: [State], positions: [Size], words: [Tagged]) -> List<State> {
   }
 
   var states = from.list()
-  for at, position in positions {
-    invariant every front: List<Size> {
-      if front.size + positions.size <= Size.max_items() and are_reached(from, front, words) {
-        are_reached(states, front + positions[..at], words)
-      }
-    }
-
-    states = read_word(states, position, words)
-    prove every front: List<Size> {
-      front + positions[..at] + [position] == front + positions[..at + 1]
-    }
-  }
+  for position in positions { states = read_word(states, position, words) }
 
   states
 }

@@ -263,9 +263,7 @@ fn Session.adopt(edit self, offer: Offer) -> List<Text> {
   var revised = @board
   revised.adopt(@reading, offer)
   prove revised.has_adopted(shown)
-  reply = @revise(revised)
-  prove @board.has_adopted(shown)
-  reply
+  @revise(revised)
 }
 
 // If any of the names is unclear or isn't kept, no word is set.

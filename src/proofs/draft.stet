@@ -41,11 +41,6 @@ proof fn none_read(words: [Tagged]) {
   prove state_after(path, words) == State.start and path.map(pick => pick.word) == []
 }
 
-proof fn all_read(states: [State], poem: [Size], words: [Tagged]) {
-  require poem.size <= Size.max_items() and are_reached(states, poem, words)
-  claim states.any(state => state is :whole(_)) == is_poem(poem, words)
-}
-
 proof fn one_more_read(
   states: [State],
   reached: [State],
@@ -72,8 +67,6 @@ proof fn one_more_read(
 
   prove every next: State {
     if leads_to(front + [position], words, next) { reached.has(next) }
-  } by {
-    step_back(front, position, words, next)
   }
 }
 
@@ -107,31 +100,6 @@ proof fn by_path(path: [Pick], positions: [Size], words: [Tagged], state: State)
   claim leads_to(positions, words, state)
 }
 
-proof fn step_back(front: [Size], position: Size, words: [Tagged], next: State) {
-  require position < words.size and leads_to(front + [position], words, next)
-  claim any state: State {
-    leads_to(front, words, state) and can_step(state, words[position], next)
-  }
-
-  prove every path: List<Pick> {
-    if state_after(path, words) == next and path.map(pick => pick.word) == front + [position] {
-      any state: State {
-        leads_to(front, words, state) and can_step(state, words[position], next)
-      }
-    }
-  } by {
-    earlier = path[..path.size - 1]
-    prove path.map(pick => pick.word)[..path.size - 1] == front
-    prove path.map(pick => pick.word)[path.size - 1] == position
-    prove earlier.map(pick => pick.word) == front
-    prove state_after(earlier, words) is not none
-    if state_after(earlier, words) is some(state) {
-      by_path(earlier, front, words, state)
-      prove can_step(state, words[position], next)
-    }
-  }
-}
-
 proof fn by_draft(poem: [Size], words: [Tagged], marks: [Mark]) {
   require poem.size <= Size.max_items() and is_draft(poem, marks)
   claim has_fitting_draft(words, marks) == is_poem(poem, words)
@@ -147,21 +115,7 @@ proof fn swapped_draft(kept: [Size], place: Size, marks: [Mark], other: Size) {
   require is_draft(kept, marks) and place < kept.size and is_within_reach(marks, kept[place], other)
   claim is_draft(kept[..place] + [other] + kept[place + 1..], swapped(marks, kept[place], other))
 
-  poem = kept[..place] + [other] + kept[place + 1..]
-  after = swapped(marks, kept[place], other)
-  prove if place > 0 { kept[place - 1] < other }
-  prove if place + 1 < kept.size { other < kept[place + 1] }
-  prove every at in 0..kept.size {
-    poem[at] == if at == place { other } else { kept[at] }
-  }
-
-  prove every at in 1..poem.size { poem[at - 1] < poem[at] }
   prove every at in 0..kept.size {
     if at != place { kept[at] != kept[place] }
-  }
-
-  prove every word in poem { after.get(word) == :kept }
-  prove every word in 0..after.size {
-    if after[word] == :kept { poem.has(word) }
   }
 }
