@@ -98,10 +98,19 @@ turned into text. They don't rule out a crash.
   lets a poem through. They're as few as can be: every poem with all the kept words uses at least as
   many struck ones.
 - The partner takes at most one turn for a command, and only for `keep`, `strike` or `pass`. Only
-  those three, `free` and `undo` can change a mark.
-- Its turn never changes a word that's already kept or struck.
+  those three, `free`, `undo`, `take` and `swap WORD OTHER` can change a mark.
+- Its turn never changes a word that's already kept or struck, or any setting.
 - If there was a suggestion before its turn, there's one after.
 - While there's a suggestion and an undecided word, its turn decides at least one word.
+- The draft is found to fit just when its words alone fit the patterns.
+- The words that are found for `swap WORD` are just those within reach that would make the draft fit.
+  A swap frees WORD, keeps OTHER, gives it WORD's setting, and changes no other mark or setting.
+- Once a suggestion is taken, the draft has just the words, lines and stanzas that choosing it would
+  have given, and no other word's mark has changed.
+- In the draft, and in every poem that's shown or that ends the game, each word but the first stands
+  as it was set. Only a kept word has a setting.
+- `break`, `stanza` and `join` leave the marks alone, and the suggestions' words, order and labels.
+  No command for the draft ends the game.
 
 **Only tested:**
 - `show N` and `choose N` print the poem that was listed under N, with each word in its original
@@ -109,6 +118,11 @@ turned into text. They don't rule out a crash.
 - The advice names every word that's needed, and works when it's typed back as printed.
 - The partner does take its turn when one is due, and says what it did. `undo` takes back one move,
   and the game ends when every word is decided. Generated games are checked from what they print.
+- Settings hold in the list of suggestions, and never change the emptied page, later suggestions or
+  the partner's moves. A revision is one move for `undo`. Generated games are checked against a plain
+  model, and against the same game without `break`, `stanza` and `join`.
+- `swap` prints the words that it found in the page's order, by names that can be typed back, and
+  `take N` and then `done` print the same text as `choose N`.
 - No poem has just a piece of a hyphenated word or of initials. On generated pages, a broken word is
   read as if it were whole, and each piece is marked and printed where it stood.
 - A suggestion's mood and spacing are those of its words.
