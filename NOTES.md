@@ -1,7 +1,10 @@
 # Notes
 
 ## Open questions about the spec
-There are none.
+- Should a fold leave the words as they were? The ticket says to play as if the prose had come with the folds' line ends, so "my page" in the rules below is the folded one, and its words are read afresh. That has three effects which a writer may not want:
+  - A word that's cut for want of a space becomes two words. That includes initials, and a word that was hyphenated across lines.
+  - A fold after the "pre-" of "pre- and post-war" makes the one word "preand".
+  - If an indent leaves no room for text, an empty line comes before that text, and parts it from a hyphen on the line above.
 
 ## Rules that must always hold
 1. My poem has only words from my page, each used once, in the page's order.
@@ -20,9 +23,15 @@ There are none.
 14. A line break that I've set holds wherever the poem is printed alone, and never changes its words or the emptied page.
 15. Settings never change which poems are suggested, their order or their labels, or the partner's moves.
 16. None of `draft`, `break`, `stanza`, `join`, `take` and `swap` gives the partner a turn or ends the game.
+17. With `--width N`, no line of the folded page is wider than N columns, apart from spaces at its end.
+18. Folding adds no character, and loses none but the spaces at the folds.
+19. The game on a folded page is the one that I'd get if my prose had come with those line ends. So if every line already fits, `--width` changes nothing.
 
 ## Other rules
-- Lines are never refilled, so a paragraph that's pasted as one line stays one line. Any of Unicode's line ends, including a bare carriage return and a form feed, ends a line. A tab becomes spaces up to the next eighth column, and any other control character becomes one space. Marks that take no room, such as those for direction, are dropped.
+- Lines are never run together, and without `--width` a paragraph that's pasted as one line stays one line. Any of Unicode's line ends, including a bare carriage return and a form feed, ends a line. A tab becomes spaces up to the next eighth column, and any other control character becomes one space. Marks that take no room, such as those for direction, are dropped.
+- Lines are folded after those changes, so a tab or a control character gives ordinary spaces. For folding, a no-break space or any other special one is text: it's counted, it's never dropped, and no line is folded at it.
+- Spaces are dropped on both sides of a fold, so an indent that leaves no room for text becomes an empty line. Spaces at the end of the writer's own line stay, and count toward the length of the rules around the emptied page.
+- A fold never parts a letter from its accents or cuts an emoji, unless that one character is wider than a whole line.
 - A word is a run of letters and digits, with any apostrophes or hyphens inside it, and any comma, point or colon between two digits. Poems keep each word's capitals, and have no punctuation but what's part of a word.
 - Two or more single letters, each followed by a full stop, with no space between, are one word. It's printed with its stops, and can be typed with or without the last. "sea.The" is two words, and so are "U.S.Army" and "U.S.A" with no last stop. Like any word, initials can be part of a longer one, as in "anti-U.S.", "U.S.-led" and "U.S.'s".
 - Initials are read as a noun or an adjective, and take "a" or "an" by the name of their first letter.
