@@ -32,6 +32,7 @@
 - Lines are folded after those changes, so a tab or a control character gives ordinary spaces. For folding, a no-break space or any other special one is text: it's counted, it's never dropped, and no line is folded at it.
 - Spaces are dropped on both sides of a fold, so an indent that leaves no room for text becomes an empty line. Spaces at the end of the writer's own line stay, and count toward the length of the rules around the emptied page.
 - A fold never parts a letter from its accents or cuts an emoji, unless that one character is wider than a whole line.
+- A width too large for a 64-bit integer is refused as out of range, with exit code 2.
 - A word is a run of letters and digits, with any apostrophes or hyphens inside it, and any comma, point or colon between two digits. Poems keep each word's capitals, and have no punctuation but what's part of a word.
 - Two or more single letters, each followed by a full stop, with no space between, are one word. It's printed with its stops, and can be typed with or without the last. "sea.The" is two words, and so are "U.S.Army" and "U.S.A" with no last stop. Like any word, initials can be part of a longer one, as in "anti-U.S.", "U.S.-led" and "U.S.'s".
 - Initials are read as a noun or an adjective, and take "a" or "an" by the name of their first letter.

@@ -10,6 +10,13 @@ keeping and striking words until one poem is left.
 With no file, paste the prose and end it with a line that has only a full stop, or with Ctrl-D. A
 terminal limits the length of a line, to about 700 words on Linux, so put longer ones in a file.
 
+If the prose has each paragraph on one line, add `--width N`, as in `tmp/main --width 60 FILE`. N is
+a whole number, 10 or more. A line that's wider than N screen columns is folded at the last space
+that fits, and the game is played as if the prose had come with those line ends. So a word that has
+to be cut, for want of a space, becomes two words. N doesn't count line numbers or brackets, and
+suggestions, messages and poems that are printed alone aren't folded. The terminal's limit on a
+pasted line still holds.
+
 On harbour.txt, `keep mother winter`, `strike kept` and `choose 1` end like this:
 
         my mother tore the water

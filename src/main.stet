@@ -2,15 +2,17 @@
 import cli
 import io
 import unix { Terminal }
+import ./folding { Width }
 import ./page { Page }
 import ./session { Session }
 
 // Finds small poems hidden in a page of prose, and takes turns with you striking out the rest.
 data Options {
   file: cli.File?,  // the prose; without it, you paste some in
+  width: Width?,    // fold lines that are wider than N columns; N is 10 or more
 }
 
-Options is cli.Cli { file as "FILE" }
+Options is cli.Cli { file as "FILE", width as "--width N" }
 
 table Unusable | message: LogLine {
   not_utf8     | "the page isn't UTF-8 text"
@@ -53,14 +55,14 @@ fn read_file(path: Path) -> List<List<u8>> {
   lines
 }
 
-fn page_of(lines: [List<u8>]) -> Page {
+fn page_of(lines: [List<u8>], width: Width?) -> Page {
   var prose = ""
   for bytes in lines {
     line = bytes.utf8() else fail Unusable.not_utf8
     prose.add("{line}\n")
   }
 
-  page = Page.new(prose)
+  page = Page.new(prose, width)
   if page.words.is_empty() { fail Unusable.no_words }
   page
 }
@@ -80,7 +82,7 @@ fn run(options: Options) {
     read_paste(edit keyboard)
   }
 
-  page = page_of(lines)
+  page = page_of(lines, options.width)
   var session = Session.new(page)
   print_reply(session.greeting())
   while not session.is_over and keyboard.read_line() is some(line) {

@@ -81,3 +81,148 @@ test "quit and the end of the input both leave without a poem" with scenarios {
     expect run_command("page", input: "quit\nchoose 1\n") == ended
   })
 }
+
+const one_line = "The old sea holds a boat, an island, the stones, and we remember the darkness."
+const harbour: Str = embed "../pages/harbour.txt"
+
+// All that's printed in a game, which is the same for a file and for a paste.
+fn play(options: Str, prose: Str, moves: Str = "") -> Text {
+  write_file("prose", prose)
+  game = run_command("{options} prose", input: moves)
+  expect game.exit_code == 0
+
+  pasted = run_command(options, input: "{prose.trim_suffix("\n")}\n.\n{moves}")
+  expect pasted.stdout.cut('\n').1 == game.stdout
+  game.stdout
+}
+
+// Whether these lines, numbered from 1, are the whole page that the game begins with.
+fn opens_with(game: Str, lines: [Str]) -> Bool {
+  numbered = List.filled_by(lines.size, at => Text("{at + 1} | {lines[at]}".trim_end()))
+  game.starts_with("\n{numbered.join("\n")}\n\n")
+}
+
+test "--width folds a long line of a file or a paste" with scenarios {
+  with_tool(() => {
+    expect opens_with(play("--width 24", one_line), [
+      "The old sea holds a",
+      "boat, an island, the",
+      "stones, and we remember",
+      "the darkness.",
+    ])
+    expect opens_with(play("--width 25", one_line), [
+      "The old sea holds a boat,",
+      "an island, the stones,",
+      "and we remember the",
+      "darkness.",
+    ])
+    expect opens_with(play("", one_line), [one_line])
+  })
+}
+
+test "the poem's lines and the emptied page go by the folded page" with scenarios {
+  with_tool(() => {
+    game = play("--width 24", one_line, "keep The#1 sea holds a boat\n{each("done", "draft")}\n")
+    expect game.contains("""
+      :
+
+          The sea holds a
+          boat
+
+      -----------------------
+      The     sea holds a
+      boat
+
+
+      -----------------------
+      """)
+  })
+}
+
+test "line numbers go by the folded page" with scenarios {
+  with_tool(() => {
+    game = play("--width 24", one_line, "keep the\nstrike @5\nstrike @2\n")
+    for place in ["The#1 on line 1:", "the#2 on line 2:", "the#3 on line 4:"] {
+      expect game.contains(place)
+    }
+
+    expect game.contains("\"@5\" isn't within lines 1 to 4.")
+    expect game.contains("""
+      1 | The old sea holds a
+      2 | ····, ·· ······, ···
+      3 | stones, and we [remember]
+      4 | the darkness.
+      """)
+  })
+}
+
+test "folding keeps the first indent, blank lines and short lines" with scenarios {
+  with_tool(() => {
+    expect opens_with(play("--width 22", "\tThe sea holds   a boat.\n\nRain falls.\nWe sleep."), [
+      "        The sea holds",
+      "a boat.",
+      "",
+      "Rain falls.",
+      "We sleep.",
+    ])
+  })
+}
+
+test "the width is in screen columns, and holds for a line with no space" with scenarios {
+  with_tool(() => {
+    cafe = each("café", "cafe\u{301}")
+    prose = "The 海 holds a {cafe} boat.\n{"*".repeat(25)}"
+    expect opens_with(play("--width 19", prose), [
+      "The 海 holds a {cafe}",
+      "boat.",
+      "*".repeat(19),
+      "*".repeat(6),
+    ])
+    expect opens_with(play("--width 18", prose), [
+      "The 海 holds a",
+      "{cafe} boat.",
+      "*".repeat(18),
+      "*".repeat(7),
+    ])
+  })
+}
+
+test "a word that's hyphenated across lines stays whole when its line is folded" with scenarios {
+  with_tool(() => {
+    prose = "The old sea holds a boat, and we remem-\nber the darkness."
+    game = play("--width 20", prose, "keep remember\n")
+    expect opens_with(game, ["The old sea holds a", "boat, and we remem-", "ber the darkness."])
+    expect game.lines().any(line => line.starts_with("2 | ") and line.ends_with(" [remem-]"))
+    expect game.contains("\n3 | [ber] ")
+  })
+}
+
+test "--width changes nothing if every line fits" with scenarios {
+  with_tool(() => {
+    write_file("harbour", harbour)
+    moves = "keep mother winter\nstrike kept\nchoose 1\n"
+    game = run_command("harbour", input: moves)
+    expect game.stdout.contains("The poem:")
+    expect run_command("--width 69 harbour", input: moves) == game
+  })
+}
+
+test "a width that isn't a whole number from 10 up is refused before any prose" with scenarios {
+  with_tool(() => {
+    (width, message) = each(
+      (each("9", "0", "-10"), "--width: must be 10 or more"),
+      (each("wide", "10.5"), "--width has to be an integer"),
+      ("", "--width needs a value after it: N"),
+    )
+    expect run_command("{each("page", "missing", "")} --width {width}", input: one_line)
+      == CommandResult { exit_code: 2, stderr: "comb: {message} (see --help)\n" }
+  })
+}
+
+test "the least width is 10, as --help says" with scenarios {
+  with_tool(() => {
+    expect opens_with(play("--width 10", "The old sea"), ["The old", "sea"])
+    expect run_command("--help").stdout
+      .contains("--width N  fold lines that are wider than N columns; N is 10 or more")
+  })
+}

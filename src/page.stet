@@ -1,5 +1,6 @@
 // The writer's prose, and where each of its words stands.
 import unicode
+import ./folding { Width, fold }
 
 const tab_stop = 8
 
@@ -19,8 +20,11 @@ fn Word.last_piece(self) -> read Piece { @pieces[@pieces.size - 1] }
 
 pub type Page { pub readonly lines: List<Text>, pub readonly words: List<Word> }
 
-pub fn Page.new(prose: Str) -> Page {
-  lines = with_line_feeds(prose).lines().map(line => printable(without_unseen(line)))
+// Lines are folded before any word is read, so a fold is like any other line's end.
+pub fn Page.new(prose: Str, width: Width? = none) -> Page {
+  var lines = with_line_feeds(prose).lines().map(line => printable(without_unseen(line)))
+  if width is some(columns) { lines = lines.flat_map(line => fold(line, columns)) }
+
   var words = List<Word>()
   for number, line in lines {
     for piece in pieces_in(line, number) {
