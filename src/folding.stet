@@ -15,7 +15,6 @@ pub fn fold(line: Str, width: Width) -> List<Text> {
   spans(letters, width).map(span => letters[span.from..span.to].map(letter => letter.text).join(""))
 }
 
-// A character with enough marks on it is too wide for any line, and has to be taken apart.
 fn letters_in(line: Str, width: Width) -> List<Letter> {
   var letters = List<Letter>()
   for text in unicode.graphemes(line) {
@@ -23,18 +22,26 @@ fn letters_in(line: Str, width: Width) -> List<Letter> {
     if columns <= width {
       letters.push(Letter { text, columns })
     } else {
-      for (at, c) in unicode.char_indices(text) {
-        letters.push(Letter { text: text[at..at + c.utf8_size()], columns: most_columns(c) })
-      }
+      letters.append(taken_apart(text))
     }
   }
 
   letters
 }
 
-// The mark that turns a symbol into an emoji has no width, but can widen that symbol by a column.
-fn most_columns(c: Char) -> Size {
-  if c == '\u{fe0f}' { 1 } else { unicode.char_width(c) }
+// A character with enough marks on it is too wide for any line, so it's cut into the smallest
+// parts that take room.
+fn taken_apart(text: Str) -> List<Letter> {
+  var parts = List<Str>(), start = 0
+  for (at, c) in unicode.char_indices(text) {
+    if unicode.char_width(c) > 0 and unicode.display_width(text[start..at]) > 0 {
+      parts.push(text[start..at])
+      start = at
+    }
+  }
+
+  parts.push(text[start..])
+  parts.map(part => Letter { text: part, columns: unicode.display_width(part) })
 }
 
 fn Letter.is_space(self) -> Bool { @text == " " }

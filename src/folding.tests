@@ -41,3 +41,11 @@ test "a character that's wider than a whole line is cut after all" {
   expect fold("❤\u{fe0f}" + vowel.repeat(10), 10)
     == ["❤\u{fe0f}" + vowel.repeat(8), vowel.repeat(2)]
 }
+
+test "in a character that's cut, marks that take no room stay with a part that does" {
+  letter = "a" + "\u{fe0f}".repeat(9)
+  expect fold("*********{letter}{"🏽".repeat(5)}", 10) == ["*********{letter}", "🏽".repeat(5)]
+
+  soft = "\u{ad}".repeat(10)
+  expect fold("{soft}\u{200d}{"🏽".repeat(7)}", 10) == [soft, "\u{200d}{"🏽".repeat(5)}", "🏽🏽"]
+}

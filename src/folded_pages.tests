@@ -1,0 +1,110 @@
+// Generated prose is folded, and checked against a plain model and the rules that must hold.
+import unicode
+import ./page { Page }
+
+type Narrow = Int where 10 <= it <= 16
+
+// The widths are written out here, so that the model shares nothing with the code.
+table Sample | text: Str                | width: Int {
+  space      | " "                      | 1
+  tab        | "\t"                     | 0
+  letter     | "a"                      | 1
+  hyphen     | "-"                      | 1
+  unbroken   | "\u{a0}"                 | 1
+  divider    | "\u{200b}"               | 0
+  accented   | "e\u{301}"               | 1
+  wide       | "海"                     | 2
+  family     | "👩\u{200d}👩\u{200d}👧" | 2
+}
+
+// Runs make long words and gaps common.
+type Count = Int where 1 <= it <= 12
+
+fn width_of(line: [Sample]) -> Int { line.sum(sample => sample.width) }
+
+fn without_last_spaces(line: [Sample]) -> [Sample] {
+  var end = line.size
+  while end > 0 and line[end - 1] == :space { end -= 1 }
+  line[..end]
+}
+
+fn folded_by_hand(line: [Sample], width: Int) -> List<List<Sample>> {
+  var folded = List<List<Sample>>(), rest = line
+  while width_of(without_last_spaces(rest)) > width {
+    var at = 0, last_space: Int? = none
+    while width_of(rest[..at]) <= width {
+      if rest[at] == :space and rest[..at].any(sample => sample != :space) { last_space = at }
+      at += 1
+    }
+
+    end = last_space else (at - 1)
+    folded.push(without_last_spaces(rest[..end]))
+    rest = rest[end..]
+    while rest[0] == :space { rest = rest[1..] }
+  }
+
+  folded.push(rest)
+  folded
+}
+
+test "a page is folded as a plain model folds it" (
+  lines: List<List<(Sample, Count)>>,
+  width: Narrow,
+) {
+  var prose = "", expected = List<List<Sample>>()
+  for runs in lines {
+    var line = List<Sample>()
+    for (sample, count) in runs {
+      prose.add(sample.text.repeat(count))
+      if sample == :tab {
+        line.grow_by(8 * count - width_of(line) % 8, :space)
+      } else {
+        line.grow_by(count, sample)
+      }
+    }
+
+    prose.add("\n")
+    expected.append(folded_by_hand(line, width))
+  }
+
+  expect Page.new(prose, width).lines
+    == expected.map(line => line.map(sample => sample.text).join(""))
+}
+
+// Characters that join, attach to or change the width of their neighbors.
+const awkward: List<Char> = [
+  'a', '1', ' ', '-', '.', '\t', '\r', '\u{1b}', '❤', '🌊', '🏽', '🇬', 'ᄀ', 'ᅡ', 'क', '\u{94d}',
+  '\u{e33}', '\u{301}', '\u{200b}', '\u{200d}', '\u{fe0f}', '\u{20e3}', '\u{600}', '\u{d4e}',
+  '\u{ad}', '\u{202e}', '\u{3000}',
+]
+
+fn awkward_prose(runs: [(u8, Count)]) -> Text {
+  runs.map(((pick, count)) => "{awkward[Int(pick) % awkward.size]}".repeat(count)).join("")
+}
+
+test "awkward characters never make a line too wide, and none is lost or added" (
+  runs: List<(u8, Count)>,
+  width: Narrow,
+) {
+  prose = awkward_prose(runs)
+  folded = Page.new(prose, width).lines
+  for line in folded { expect unicode.display_width(line.trim_end()) <= width }
+  expect folded.join("").replace(" ", "") == Page.new(prose).lines.join("").replace(" ", "")
+}
+
+// A game is given nothing of the prose but its page.
+test "a folded page is the page of prose that came with those line ends" (
+  runs: List<(u8, Count)>,
+  width: Narrow,
+) {
+  page = Page.new(awkward_prose(runs), width)
+  by_hand = page.lines.map(line => "{line}\n").join("")
+  expect Page.new(by_hand) == page
+  expect Page.new(by_hand, width) == page
+}
+
+test "words are read after folding, so a fold can cut one or join two" {
+  (prose, expected) =
+    each(("extraordinarily", "extraordin arily"), ("the pre- and post-war", "the preand post-war"))
+  expect Page.new(prose, 10).words.map(word => word.text).join(" ") == expected
+}
