@@ -41,3 +41,15 @@ expect_text 'The draft fits the sentence patterns.'
 sed -n '/^The poem:/,/^---/p' out > alone
 [ "$(grep -c '^    The wind tore the shutters$' alone)" -eq 498 ]
 [ "$(tail -n 11 alone | tr -d ' ' | tr '\n' /)" = 'The//wind//tore//the//shutters//--------------------------/' ]
+
+# A paragraph of 5,000 words on one line plays as if it had come with a sentence on each line.
+paste -s -d ' ' long > paragraph
+moves='strike @2\nkeep wind#1 mother#500\ndraft\ntext\nchoose 1\n'
+printf "$moves" | "$PROGRAM" --width 52 paragraph > out
+expect_text 'The poem:'
+printf "$moves" | "$PROGRAM" long | cmp - out
+
+# A line of a million columns with no space takes 100,000 folds.
+{ echo 'Rain falls'; head -c 1000000 /dev/zero | tr '\0' '*'; } > stars
+"$PROGRAM" --width 10 stars < /dev/null > out
+[ "$(grep -c '^ *[0-9]* | \*\{10\}$' out)" -eq 100000 ]

@@ -9,9 +9,9 @@ if ! script --version 2>/dev/null | grep -q util-linux; then
 fi
 
 # Types its input at the terminal. What the program prints goes to out, and its exit code to code.
-# The input has to be under 8 KB, or script itself stalls.
+# The input has to be under 8 KB, or script itself stalls. Any arguments go to the program.
 on_terminal() {
-  timeout 30 script -qc '"$PROGRAM" > out 2>&1; echo $? > code' /dev/null > /dev/null
+  timeout 30 script -qc '"$PROGRAM" '"$*"' > out 2>&1; echo $? > code' /dev/null > /dev/null
 }
 
 fail() {
@@ -43,6 +43,8 @@ is_refused_as_cut() {
 { echo 'The sea sleeps.'; yes 'Rain falls.' | head -n 500 | tr '\n' ' '; } > page
 { cat page; printf '\n.\n'; } | on_terminal
 is_refused_as_cut || fail 'expected a long paragraph to be refused'
+{ cat page; printf '\n.\n'; } | on_terminal --width 60
+is_refused_as_cut || fail 'expected a long paragraph to be refused with --width too'
 
 # A line that's under the limit arrives whole. Any other is refused as cut, wherever in a character
 # the cut falls.
