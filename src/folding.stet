@@ -46,10 +46,51 @@ fn taken_apart(text: Str) -> List<Letter> {
 
 fn Letter.is_space(self) -> Bool { @text == " " }
 
+// Whether no text stands past the last column. Spaces at the end may.
+spec fn fits(letters: [Letter], width: Int) -> Bool {
+  every at, letter in letters {
+    if letter.text != " " { letters[..at + 1].sum(each => each.columns) <= width }
+  }
+}
+
+spec fn are_spaces(letters: [Letter], from: Int, to: Int) -> Bool {
+  0 <= from <= to <= letters.size and every at in from..to { letters[at].text == " " }
+}
+
 fn spans(letters: [Letter], width: Width) -> List<Span> {
+  require letters.all(letter => letter.columns <= width)
+
+  // No line is too wide.
+  claim every line in result {
+    line.from <= line.to <= letters.size and fits(letters[line.from..line.to], width)
+  }
+
+  // The lines have every letter once and in order, except for spaces between one and the next.
+  claim result.size > 0 and result[0].from == 0 and result[result.size - 1].to == letters.size
+  claim every at in 1..result.size { are_spaces(letters, result[at - 1].to, result[at].from) }
+
+  // A line that fits is left whole.
+  claim if fits(letters, width) { result.size == 1 }
+  claim terminates
+
   end = text_end(letters)
   var lines = List<Span>(), from = 0
   loop {
+    decreases letters.size - from
+    invariant 0 <= from <= letters.size
+    invariant every line in lines {
+      line.from <= line.to <= letters.size and fits(letters[line.from..line.to], width)
+    }
+
+    invariant if lines.is_empty() {
+      from == 0
+    } else {
+      lines[0].from == 0 and are_spaces(letters, lines[lines.size - 1].to, from)
+    }
+
+    invariant every at in 1..lines.size { are_spaces(letters, lines[at - 1].to, lines[at].from) }
+    invariant if fits(letters, width) { lines.is_empty() }
+
     rest = letters[from..]
     fitting = count_fitting(rest, width)
     if from + fitting >= end { break }
@@ -63,8 +104,15 @@ fn spans(letters: [Letter], width: Width) -> List<Span> {
 }
 
 fn count_fitting(letters: [Letter], width: Width) -> Size {
+  claim result <= letters.size
+  claim every at in 0..=letters.size {
+    (letters[..at].sum(each => each.columns) <= width) == (at <= result)
+  }
+
   var room: Int = width
   for at, letter in letters {
+    invariant 0 <= room == width - letters[..at].sum(each => each.columns)
+
     if letter.columns > room { return at }
     room -= letter.columns
   }
