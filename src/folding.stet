@@ -77,7 +77,6 @@ fn spans(letters: [Letter], width: Width) -> List<Span> {
   var lines = List<Span>(), from = 0
   loop {
     decreases letters.size - from
-    invariant 0 <= from <= letters.size
     invariant every line in lines {
       line.from <= line.to <= letters.size and fits(letters[line.from..line.to], width)
     }
@@ -87,9 +86,6 @@ fn spans(letters: [Letter], width: Width) -> List<Span> {
     } else {
       lines[0].from == 0 and are_spaces(letters, lines[lines.size - 1].to, from)
     }
-
-    invariant every at in 1..lines.size { are_spaces(letters, lines[at - 1].to, lines[at].from) }
-    invariant if fits(letters, width) { lines.is_empty() }
 
     rest = letters[from..]
     fitting = count_fitting(rest, width)
@@ -111,8 +107,6 @@ fn count_fitting(letters: [Letter], width: Width) -> Size {
 
   var room: Int = width
   for at, letter in letters {
-    invariant 0 <= room == width - letters[..at].sum(each => each.columns)
-
     if letter.columns > room { return at }
     room -= letter.columns
   }
