@@ -13,9 +13,9 @@ terminal limits the length of a line, to about 700 words on Linux, so put longer
 If the prose has each paragraph on one line, add `--width N`, as in `tmp/main --width 60 FILE`. N is
 a whole number, 10 or more. A line that's wider than N screen columns is folded at the last space
 that fits, and the game is played as if the prose had come with those line ends. So a word that has
-to be cut, for want of a space, becomes two words. N doesn't count line numbers or brackets, and
-suggestions, messages and poems that are printed alone aren't folded. The terminal's limit on a
-pasted line still holds.
+to be cut, for want of a space, becomes two words, and a fold after the "pre-" of "pre- and post-war"
+makes one. N doesn't count line numbers or brackets, and suggestions, messages and poems that are
+printed alone aren't folded. The terminal's limit on a pasted line still holds.
 
 On harbour.txt, `keep mother winter`, `strike kept` and `choose 1` end like this:
 
@@ -118,6 +118,9 @@ turned into text. They don't rule out a crash.
   as it was set. Only a kept word has a setting.
 - `break`, `stanza` and `join` leave the marks alone, and the suggestions' words, order and labels.
   No command for the draft ends the game.
+- Given a line's characters and their widths, the parts that it's folded into have no text past
+  column N. They have every character once and in order, except for spaces at the folds, and a line
+  that fits is left whole.
 
 **Only tested:**
 - `show N` and `choose N` print the poem that was listed under N, with each word in its original
@@ -132,6 +135,9 @@ turned into text. They don't rule out a crash.
   `take N` and then `done` print the same text as `choose N`.
 - No poem has just a piece of a hyphenated word or of initials. On generated pages, a broken word is
   read as if it were whole, and each piece is marked and printed where it stood.
+- Dividing a line into characters, measuring them, choosing where to fold, and turning the parts back
+  into text. Generated pages are checked against a plain model, and against the same prose with
+  those line ends put in.
 - A suggestion's mood and spacing are those of its words.
 - The two pages in pages/ get three moods and three spacings with no marks, and with ten choices of
   kept words. slow/variety.sh, which is run by hand, keeps each of their words in turn. All 296 words
