@@ -84,43 +84,50 @@ step with the page. It can take up to twice as long when a mood or a spacing is 
 
 ## How sure it is
 
-The proofs are about word positions and marks. They take the page's words, their spellings, their
-guessed parts of speech and the patterns in src/grammar.stet as given, and stop before anything is
-turned into text. They don't rule out a crash.
+The proofs are about where words stand and their *marks*: kept, struck or undecided. They take the
+page's words, their spellings, their guessed parts of speech, whether each takes "a" or "an", and the
+patterns in src/grammar.stet as given. So a poem that fits the patterns can still be bad English.
+
+The proofs cover steps such as marking, setting or swapping words. That a typed command takes the
+right step, on the words that you named, is only tested, and so is all the text that's printed. The
+proofs don't rule out a crash.
 
 **Proved:**
 - Every suggestion has only words of the page, each once and in order, with all the kept words and
-  none of the struck ones. So does every poem that's shown or that ends the game.
-- Every suggestion fits the sentence patterns. If any choice of words fits them and suits the marks,
-  there's a suggestion.
+  none of the struck ones. So does the poem for `show`, `draft` or the game's end.
+- Every suggestion fits the sentence patterns. If any poem with all the kept words and no struck ones
+  fits them, there's a suggestion.
 - There are at most three suggestions. No two are spelled alike, wherever their words stand, and no
   two are labeled with the same mood and spacing.
-- The poem that's looked up for a number has the words of the suggestion in that place.
-- A suggestion stays on offer after a keep, a strike or a free, if it still suits the marks.
-- Only a kept word is ever found to be in the way. With no suggestion, either some word is in the way
-  and freeing all such words lets a poem through, or the unstruck words really hold no sentence.
-- No more words are blamed than have to be: every poem of unstruck words leaves out at least as many
-  kept ones.
+- Looking up poem N, for `show` or `choose`, gives the words of the Nth suggestion.
+- Keeping, striking or freeing words leaves a suggestion on offer, if it still has all the kept words
+  and no struck ones. That it also outlasts the partner's reply is only tested.
+- When there's no suggestion, either the unstruck words really hold no sentence, or some kept words
+  are found to be in the way, and freeing them all lets a poem through.
+- Only kept words are blamed, and no more than have to be: every poem of unstruck words leaves out at
+  least as many kept ones.
 - If freeing struck words can make room for all the kept ones, such words are found, and freeing them
   lets a poem through. They're as few as can be: every poem with all the kept words uses at least as
   many struck ones.
-- The partner takes at most one turn for a command, and only for `keep`, `strike` or `pass`. Only
-  those three, `free`, `undo`, `take` and `swap WORD OTHER` can change a mark.
-- Its turn never changes a word that's already kept or struck, or any setting.
-- If there was a suggestion before its turn, there's one after.
-- While there's a suggestion and an undecided word, its turn decides at least one word.
-- The draft is found to fit just when its words alone fit the patterns.
+- No command can change a mark but `keep`, `strike`, `pass`, `free`, `undo`, `take` and
+  `swap WORD OTHER`.
+- The partner takes at most one turn for a command, and only for `keep`, `strike` or `pass`.
+- The partner's turn never changes a word that's already kept or struck, or any setting.
+- If there was a suggestion before the partner's turn, there's one after. If there was also an
+  undecided word, the turn decides at least one.
+- The draft is found to fit just when the kept words alone fit the patterns.
 - The words that are found for `swap WORD` are just those within reach that would make the draft fit.
   A swap frees WORD, keeps OTHER, gives it WORD's setting, and changes no other mark or setting.
-- Once a suggestion is taken, the draft has just the words, lines and stanzas that choosing it would
-  have given, and no other word's mark has changed.
-- In the draft, and in every poem that's shown or that ends the game, each word but the first stands
-  as it was set. Only a kept word has a setting.
-- `break`, `stanza` and `join` leave the marks alone, and the suggestions' words, order and labels.
-  No command for the draft ends the game.
-- Given a line's characters and their widths, the parts that it's folded into have no text past
-  column N. They have every character once and in order, except for spaces at the folds, and a line
-  that fits is left whole.
+- Once a suggestion is taken, the draft has just that suggestion's words, lines and stanzas, and no
+  other word's mark has changed.
+- In the draft, and in the poem for `show` or the game's end, each word but the first stands as its
+  setting says. Only a kept word has a setting. That a setting lasts from one command to the next,
+  until its word is freed or struck, is only tested.
+- `break`, `stanza` and `join` don't change the suggestions' words, order or labels.
+- None of `draft`, `break`, `stanza`, `join`, `take` and `swap` ends the game.
+- Folding a line to N columns leaves no text past column N, and keeps every character once and in
+  order, except for spaces at the folds. A line that fits is left whole. This takes the line's
+  characters and their widths as given.
 
 **Only tested:**
 - `show N` and `choose N` print the poem that was listed under N, with each word in its original
