@@ -1,6 +1,10 @@
 // Generated prose is folded, and checked against a plain model and the rules that must hold.
 import unicode
+import ./names { Names }
 import ./page { Page }
+import ./screen { listed_poems }
+import ./session { Session }
+import ./tagger
 
 type Narrow = Int where 10 <= it <= 16
 
@@ -107,4 +111,96 @@ test "words are read after folding, so a fold can cut one or join two" {
   (prose, expected) =
     each(("extraordinarily", "extraordin arily"), ("the pre- and post-war", "the preand post-war"))
   expect Page.new(prose, 10).words.map(word => word.text).join(" ") == expected
+}
+
+// For each word, which of the page's bytes it has, counting all but the spaces.
+fn bytes_by_word(page: Page) -> List<List<Int>> {
+  page.words.map(word => word.pieces.flat_map(piece => {
+    before = page.lines[..piece.line].join("") + page.lines[piece.line][..piece.start]
+    List.filled_by(piece.text.size, at => before.replace(" ", "").size + at)
+  }))
+}
+
+fn expect_same_words(prose: Str, width: Narrow) {
+  (folded, given) = (Page.new(prose, width), Page.new(prose))
+  expect folded.words.map(word => word.text) == given.words.map(word => word.text)
+  expect tagger.tag(folded) == tagger.tag(given)
+  expect bytes_by_word(folded) == bytes_by_word(given)
+  for piece in folded.words.flat_map(word => word.pieces) {
+    line = folded.lines[piece.line]
+    expect not piece.text.is_empty() and line[piece.start..].starts_with(piece.text)
+    expect piece.column == unicode.display_width(line[..piece.start])
+  }
+}
+
+test "awkward characters make the same words at any width, each where its letters stand" (
+  runs: List<(u8, Count)>,
+  width: Narrow,
+) {
+  expect_same_words(awkward_prose(runs), width)
+}
+
+// Words that a fold could cut or join, or whose reading depends on what's before them.
+table Token | text: Str {
+  we        | "We"
+  remember  | "remember"
+  the       | "the"
+  a         | "a"
+  sea       | "sea"
+  utopia    | "utopia"
+  long      | "extraordinarily"
+  compound  | "weathered-grey"
+  prefix    | "pre-"
+  broken    | "remembered-\n\tness"
+  initials  | "U.S.S.R."
+  name      | "Ishmael"
+  title     | "Mr."
+}
+
+table Between | text: Str {
+  space       | " "
+  stop        | ". "
+  dash        | "—"
+  line_end    | "\n"
+  indent      | "\n\t\t"
+  stars       | " ************ "
+  ellipsis    | " . . . . . . . . . . "
+}
+
+type Tokens = List<(Token, Between)> where it.size <= 16
+
+fn prose_of(tokens: Tokens) -> Text {
+  tokens.map(((token, between)) => token.text + between.text).join("")
+}
+
+test "prose has the same words at any width, each where its letters stand" (
+  tokens: Tokens,
+  width: Narrow,
+) {
+  expect_same_words(prose_of(tokens), width)
+}
+
+type Verb = keep | strike | free | pass | more | undo
+type Moves = List<(Verb, u8)> where it.size <= 6
+
+test "the same moves get the same poems and replies at any width" (
+  tokens: Tokens,
+  width: Narrow,
+  moves: Moves,
+) {
+  prose = "We remember the sea. {prose_of(tokens)}"
+  (folded, given) = (Page.new(prose, width), Page.new(prose))
+  var narrow = Session.new(folded), wide = Session.new(given)
+  expect listed_poems(narrow.greeting()) == listed_poems(wide.greeting())
+  for (verb, pick) in moves {
+    name = Names.new(given).of_word(Int(pick) % given.words.size)
+    line: Text = if verb is :keep | :strike | :free { "{verb.name} {name}" } else { verb.name }
+    expect apart_from_page(narrow.answer(line)) == apart_from_page(wide.answer(line))
+    if wide.is_over { break }
+  }
+}
+
+// A reply without the page in play or the emptied page.
+fn apart_from_page(reply: [Text]) -> List<Text> {
+  reply.split_where(line => line.starts_with("-"))[0].filter(line => not line.contains(" |"))
 }
