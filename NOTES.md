@@ -1,14 +1,11 @@
 # Notes
 
 ## Open questions about the spec
-- Should a fold leave the words as they were? The ticket says to play as if the prose had come with the folds' line ends, so "my page" in the rules below is the folded one, and its words are read afresh. That has three effects which a writer may not want:
-  - A word that's cut for want of a space becomes two words. That includes initials, and a word that was hyphenated across lines.
-  - A fold after the "pre-" of "pre- and post-war" makes the one word "preand".
-  - If an indent leaves no room for text, an empty line comes before that text, and parts it from a hyphen on the line above.
+None.
 
 ## Rules that must always hold
-1. My poem has only words from my page, each used once, in the page's order.
-2. On the emptied page, every letter of my poem stands exactly where it stood, and nothing of any other word is left.
+1. At any width, my poem has only whole words from the prose as I gave it, each used once, in the page's order.
+2. On the emptied page, every letter of my poem stands exactly where it stood on the page in play, folded or not, and nothing of any other word is left.
 3. Every suggestion has all the kept words and none of the struck ones.
 4. Every suggestion fits a sentence pattern, and if any pattern fits, I get a suggestion.
 5. When the partner says that kept words are in the way, freeing them really does let a poem through, unless it has said that no sentence is left.
@@ -16,7 +13,7 @@
 7. Taking turns always gets us closer to a finished poem.
 8. No two suggestions in a list read the same, even from different places on the page, or have the same mood and spacing.
 9. The partner looks for three suggestions, each with a mood and a spacing of its own, whether or not words are kept.
-10. No poem has just a piece of a word that's hyphenated across lines, or just some of a set of initials.
+10. No poem has just a piece of a word that's hyphenated across lines or cut by a fold, or just some of a set of initials.
 11. The partner never asks for more struck words back than a poem needs: no fewer would make room for all the kept words.
 12. Every word that `swap` lists makes my draft fit when I swap it in, and no word within reach that would do so is left out.
 13. `take N` and then `done` print exactly what `choose N` would have printed.
@@ -25,7 +22,7 @@
 16. None of `draft`, `break`, `stanza`, `join`, `take` and `swap` gives the partner a turn or ends the game.
 17. With `--width N`, no line of the folded page is wider than N columns, apart from spaces at its end.
 18. Folding adds no character, and loses none but the spaces at the folds.
-19. The game on a folded page is the one that I'd get if my prose had come with those line ends. So if every line already fits, `--width` changes nothing.
+19. `--width` never changes the words, their spellings, their `#` numbers or their parts of speech. When I mark the same words, it never changes which poems are suggested, or the partner's moves. If every line already fits, it changes nothing.
 
 ## Other rules
 - Lines are never run together, and without `--width` a paragraph that's pasted as one line stays one line. Any of Unicode's line ends, including a bare carriage return and a form feed, ends a line. A tab becomes spaces up to the next eighth column, and any other control character becomes one space. Marks that take no room, such as those for direction, are dropped.
@@ -38,6 +35,7 @@
 - Initials are read as a noun or an adjective, and take "a" or "an" by the name of their first letter.
 - Where a line ends in a letter and a hyphen, typeset and soft ones included, and the very next line begins with a small letter, the pieces are one word, over any number of lines. Spaces at either line's edge don't matter. The word has the spelling, the part of speech and the mood that it would have without that hyphen.
 - Such a word is kept, struck and freed whole. The page in play marks each piece, hyphen and all, as in `[win-]` and `[dow]`, and on the emptied page each piece stands where it stood, with its hyphen. For `@N`, and for the line breaks of `draft` and `done`, the word belongs to the line where it begins.
+- The pieces of a word that a fold cuts are treated in the same way, with no hyphen added. If a fold comes just before a hyphen that breaks a word, that hyphen is a piece by itself.
 - A page that isn't UTF-8 or has no words is refused with exit code 1. So is a paste with a line that fills the terminal's limit of 4,095 bytes, since its end may be lost. A file that can't be read gives 2.
 - The writer can overrule any mark, including the partner's. But striking a stretch or a line goes around kept words.
 - A word is found whatever its capitals and the punctuation around it. A ligature, or a typeset apostrophe or hyphen, can be typed with plain keys.

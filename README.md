@@ -12,10 +12,11 @@ terminal limits the length of a line, to about 700 words on Linux, so put longer
 
 If the prose has each paragraph on one line, add `--width N`, as in `tmp/main --width 60 FILE`. N is
 a whole number, 10 or more. A line that's wider than N screen columns is folded at the last space
-that fits, and the game is played as if the prose had come with those line ends. So a word that has
-to be cut, for want of a space, becomes two words, and a fold after the "pre-" of "pre- and post-war"
-makes one. N doesn't count line numbers or brackets, and suggestions, messages and poems that are
-printed alone aren't folded. The terminal's limit on a pasted line still holds.
+that fits. The words and the suggestions are the same at any width, while `@3`, the emptied page and
+the line breaks of `draft` and `done` go by the folded lines. A word that has to be cut, for want of
+a space, is still one word, and belongs to the line where it begins. N doesn't count line numbers or
+brackets, and suggestions, messages and poems that are printed alone aren't folded. The terminal's
+limit on a pasted line still holds.
 
 On harbour.txt, `keep mother winter`, `strike kept` and `choose 1` end like this:
 
@@ -143,8 +144,10 @@ proofs don't rule out a crash.
 - No poem has just a piece of a hyphenated word or of initials. On generated pages, a broken word is
   read as if it were whole, and each piece is marked and printed where it stood.
 - Dividing a line into characters, measuring them, choosing where to fold, and turning the parts back
-  into text. Generated pages are checked against a plain model, and against the same prose with
-  those line ends put in.
+  into text. Generated pages are checked against a plain model.
+- At any width, the words are read in the same way, each piece stands where its letters do, and the
+  same moves get the same suggestions and replies. Generated pages and games are checked against the
+  same prose with no `--width`.
 - A suggestion's mood and spacing are those of its words.
 - The two pages in pages/ get three moods and three spacings with no marks, and with ten choices of
   kept words. slow/variety.sh, which is run by hand, keeps each of their words in turn. All 296 words

@@ -96,21 +96,14 @@ test "awkward characters never make a line too wide, and none is lost or added" 
   expect folded.join("").replace(" ", "") == Page.new(prose).lines.join("").replace(" ", "")
 }
 
-// A game is given nothing of the prose but its page.
-test "a folded page is the page of prose that came with those line ends" (
+test "folded lines are left alone when they're given again" (
   runs: List<(u8, Count)>,
   width: Narrow,
 ) {
   page = Page.new(awkward_prose(runs), width)
   by_hand = page.lines.map(line => "{line}\n").join("")
-  expect Page.new(by_hand) == page
-  expect Page.new(by_hand, width) == page
-}
-
-test "words are read after folding, so a fold can cut one or join two" {
-  (prose, expected) =
-    each(("extraordinarily", "extraordin arily"), ("the pre- and post-war", "the preand post-war"))
-  expect Page.new(prose, 10).words.map(word => word.text).join(" ") == expected
+  expect Page.new(by_hand).lines == page.lines
+  expect Page.new(by_hand, width) == Page.new(by_hand)
 }
 
 // For each word, which of the page's bytes it has, counting all but the spaces.

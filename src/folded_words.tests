@@ -16,9 +16,11 @@ fn finds(width: Width, prose: Str, name: Str) -> Bool {
   reply_at(width, prose, ["keep {name}"]) != ["I can't find \"{name}\" on the page."]
 }
 
-// The page in play once these words are kept, with nothing but its line numbers and kept pieces.
-fn kept_pieces(width: Width, prose: Str, names: Str) -> List<Text> {
-  reply_at(width, prose, ["keep {names}", "page"]).flat_map(row => {
+// The pieces that the writer's `keep` marks, each after its line's number. Any words that the
+// partner keeps in reply are freed again.
+fn kept_pieces(width: Width, prose: Str, name: Str) -> List<Text> {
+  partners = reply_at(width, prose, ["keep {name}"])[0].strip_prefix("I keep ") else ""
+  reply_at(width, prose, ["keep {name}", "free {partners}", "page"]).flat_map(row => {
     (number, some(line)) = row.cut_text(" | ") else return []
     line.split('[').list()[1..].map(piece => "{number}: {piece.cut(']').0}")
   })
@@ -58,7 +60,7 @@ test "a word that a fold cuts is one word in pieces, on the line where it begins
     emptied: ["We", "remember", "the", "extraordin", "ary sea"],
   }
 
-  expect printed_poem(reply_at(10, prose, ["keep extraordinary sea", "done"])).alone
+  expect printed_poem(reply_at(10, prose, ["keep @4-5", "free @1-3", "done"])).alone
     == "extraordinary / sea"
 }
 

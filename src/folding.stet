@@ -9,10 +9,22 @@ data Letter { text: Str, columns: Size }
 // A line of the folded page has the letters from `from` up to `to`.
 data Span { from: Size, to: Size }
 
+// A line of the folded page. `start` is its byte offset in the line that was folded.
+pub data Row { text: Text, start: Size }
+
+pub fn Row.end(self) -> Size { @start + @text.size }
+
 // `line` has no tabs or control characters.
-pub fn fold(line: Str, width: Width) -> List<Text> {
+pub fn fold(line: Str, width: Width) -> List<Row> {
   letters = letters_in(line, width)
-  spans(letters, width).map(span => letters[span.from..span.to].map(letter => letter.text).join(""))
+  var rows = List<Row>(), passed = 0, start = 0
+  for span in spans(letters, width) {
+    start += letters[passed..span.from].sum(letter => letter.text.size)
+    passed = span.from
+    rows.push(Row { text: letters[span.from..span.to].map(letter => letter.text).join(""), start })
+  }
+
+  rows
 }
 
 fn letters_in(line: Str, width: Width) -> List<Letter> {

@@ -1,15 +1,17 @@
 // The writer's prose, and where each of its words stands.
 import unicode
-import ./folding { Width, fold }
+import ./folding { Row, Width, fold }
 
 const tab_stop = 8
 
-// As much of a word as stands on one line, with the hyphen if the word goes on. `line` counts from
+// As much of a word as stands on one line, with any hyphen that breaks it there. `line` counts from
 // 0. `start` is a byte offset in that line, and `column` is a screen column.
 pub data Piece { text: Text, line: Size, start: Size, column: Size }
 
-// `text` is the whole word, without the hyphens that break it across lines.
-pub data Word { text: Text, pieces: List<Piece> } where pieces.size > 0
+// `text` is the whole word, without the hyphens that break it across lines. `gap` is the spaces and
+// punctuation since the word before, if there is one. Both are as the writer gave them, and only
+// the pieces depend on folding.
+pub data Word { text: Text, gap: Text, pieces: List<Piece> } where pieces.size > 0
 
 pub fn Piece.end(self) -> Size { @start + @text.size }
 
@@ -20,11 +22,13 @@ fn Word.last_piece(self) -> read Piece { @pieces[@pieces.size - 1] }
 
 pub type Page { pub readonly lines: List<Text>, pub readonly words: List<Word> }
 
-// Lines are folded before any word is read, so a fold is like any other line's end.
 pub fn Page.new(prose: Str, width: Width? = none) -> Page {
-  var lines = with_line_feeds(prose).lines().map(line => printable(without_unseen(line)))
-  if width is some(columns) { lines = lines.flat_map(line => fold(line, columns)) }
+  given = as_given(prose)
+  if width is some(columns) { given.folded(columns) } else { given }
+}
 
+fn as_given(prose: Str) -> Page {
+  lines = with_line_feeds(prose).lines().map(line => printable(without_unseen(line)))
   var words = List<Word>()
   for number, line in lines {
     for piece in pieces_in(line, number) {
@@ -34,12 +38,61 @@ pub fn Page.new(prose: Str, width: Width? = none) -> Page {
         word.pieces.push(piece)
         word.text.add(piece.text)
       } else {
-        words.push(Word { text: piece.text, pieces: [piece] })
+        gap = words.last().map(word => gap_between(lines, word.last_piece(), piece)) else ""
+        words.push(Word { text: piece.text, gap, pieces: [piece] })
       }
     }
   }
 
   Page { lines, words }
+}
+
+// A line's end counts as a space.
+fn gap_between(lines: [Text], before: Piece, after: Piece) -> Text {
+  if before.line == after.line { return lines[after.line][before.end()..after.start] }
+  "{lines[before.line][before.end()..]} {lines[after.line][..after.start]}"
+}
+
+// Words are moved to the folded lines, and not read again, so that no fold can make or change one.
+fn Page.folded(self, width: Width) -> Page {
+  rows = @lines.map(line => fold(line, width))
+  var lines = List<Text>(), first_lines = List<Size>()
+  for line_rows in rows {
+    first_lines.push(lines.size)
+    for row in line_rows { lines.push(row.text) }
+  }
+
+  var words = List<Word>(), last: Piece? = none
+  for word in @words {
+    var pieces = List<Piece>()
+    for piece in word.pieces {
+      from = rows[piece.line].partition_point(row => row.end() <= piece.start)
+      to = rows[piece.line].partition_point(row => row.start < piece.end())
+      for at in from..to {
+        moved = piece.part_on(rows[piece.line][at], first_lines[piece.line] + at, last)
+        pieces.push(moved)
+        last = moved
+      }
+    }
+
+    words.push(Word { ..word, pieces })
+  }
+
+  Page { lines, words }
+}
+
+// As much of this piece as stands on a row, which is the folded page's line number `line`. Its
+// column is measured on from the `last` piece's, so that a long row is only measured once.
+fn Piece.part_on(self, row: Row, line: Size, last: Piece?) -> Piece {
+  start = max(@start, row.start) - row.start
+  end = min(@end(), row.end()) - row.start
+  column = if last is some(before) and before.line == line {
+    before.column + unicode.display_width(row.text[before.start..start])
+  } else {
+    unicode.display_width(row.text[..start])
+  }
+
+  Piece { text: row.text[start..end], line, start, column }
 }
 
 // The hyphen that makes two pieces one word, if a line ends in a letter and a hyphen and the very
@@ -166,16 +219,6 @@ fn pieces_in(line: Str, number: Size) -> List<Piece> {
   }
 
   pieces
-}
-
-// The spaces and punctuation between a word and the one before it. A line's end counts as a space.
-pub fn Page.gap_before(self, index: Size) -> Text {
-  require 0 < index < @words.size
-
-  before = @words[index - 1].last_piece()
-  after = @words[index].pieces[0]
-  if before.line == after.line { return @lines[after.line][before.end()..after.start] }
-  "{@lines[before.line][before.end()..]} {@lines[after.line][..after.start]}"
 }
 
 // The page with nothing left on it but the chosen words, which are given in the page's order.

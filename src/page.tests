@@ -52,8 +52,8 @@ test "the emptied page keeps blank lines and indentation" {
     == ["    two", "", "         four", ""]
 }
 
-expect Page.new("a, b.\n(c").gap_before(1) == ", "
-expect Page.new("a, b.\n(c").gap_before(2) == ". ("
+expect Page.new("a, b.\n(c").words[1].gap == ", "
+expect Page.new("a, b.\n(c").words[2].gap == ". ("
 expect spelling("Don’t") == "don't"
 expect spelling("Cafe\u{301}") == "café"
 

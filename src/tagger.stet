@@ -43,7 +43,7 @@ pub fn tag(page: Page) -> List<Tagged> {
 
 // Whether there's a word at `index` that follows another with only spaces between.
 fn runs_on(page: Page, index: Size) -> Bool {
-  0 < index < page.words.size and page.gap_before(index).is_blank()
+  0 < index < page.words.size and page.words[index].gap.is_blank()
 }
 
 fn entries_for(page: Page, index: Size, word: Str) -> List<Entry> {
@@ -52,7 +52,7 @@ fn entries_for(page: Page, index: Size, word: Str) -> List<Entry> {
 
   text = page.words[index].text
   opens_sentence = index == 0
-    or page.gap_before(index).chars.any(c => c is '.' | '!' | '?' | '"' | '“')
+    or page.words[index].gap.chars.any(c => c is '.' | '!' | '?' | '"' | '“')
     or page.words[index - 1].text.ends_with(".")  // The last stop of initials can end a sentence.
   parts: List<Part> = if word.strip_suffix("'s") is some(noun) {
     if is_capitalized(text) { [Part.determiner(:either)] + as_owner(noun) } else { as_owner(noun) }

@@ -53,3 +53,9 @@ printf "$moves" | "$PROGRAM" long | cmp - out
 { echo 'Rain falls'; head -c 1000000 /dev/zero | tr '\0' '*'; } > stars
 "$PROGRAM" --width 10 stars < /dev/null > out
 [ "$(grep -c '^ *[0-9]* | \*\{10\}$' out)" -eq 100000 ]
+
+# A word of a million letters is cut in 100,000 pieces, and is kept whole from its first line.
+{ echo 'We remember the'; head -c 1000000 /dev/zero | tr '\0' o; } > cut
+printf 'keep @1-4\n' | "$PROGRAM" --width 10 cut > out
+expect_text 'The poem:'
+[ "$(grep -c '^o\{10\}$' out)" -eq 100000 ]
