@@ -157,3 +157,19 @@ test "an adverb has no place before an object or within one" {
     each("we bring again the sea", "we bring the again sea", "we bring the edge of again")
   )
 }
+
+test "a noun after be can have adjectives and owners" {
+  expect fits(
+    each(
+      "They are old men",
+      "It is cold water",
+      "They're very old men",
+      "We can be hungry children",
+      "They are not old grey men",
+      "We are mother's children",
+      "They are old men of the sea",
+      "The sea is cold again",
+    )
+  )
+  expect not fits(each("They are old man", "They are too old men", "The sea seems cold water"))
+}
