@@ -24,6 +24,7 @@ fn around(phrase: Str, is_plural: Bool) -> Text {
   each(
     "{phrase} always {sleeps}",
     "we bring {phrase}",
+    "we are {phrase}",
     "we sleep under {phrase}",
     "under {phrase} we sleep",
     "we bring the edge of {phrase}",
@@ -172,4 +173,22 @@ test "a noun after be can have adjectives and owners" {
     )
   )
   expect not fits(each("They are old man", "They are too old men", "The sea seems cold water"))
+}
+
+const forms_of_be = [
+  "I am", "it is", "it isn't", "we are", "we weren't", "it was", "it wasn't", "be", "I'm", "it's",
+  "they're", "there's", "we are not", "they're never", "we always were", "we can be",
+  "we'll not be", "we want to be", "we have been", "we are being",
+]
+
+test "every form of be takes an adjective and a noun" {
+  start = each(forms_of_be)
+  expect fits("{start} {each("old", "very old", "mother's")} children")
+}
+
+const modifiers = ["", "tall", "very", "too", "the", "mother's", "children's", "Ishmael's"]
+
+test "a noun has just the same words before it after be as after love" {
+  phrase = "{each(modifiers)} {each(modifiers)} {each(modifiers)} {each(Thing.all).noun}"
+  expect fits("we are {phrase}") == fits("we love {phrase}")
 }
