@@ -23,7 +23,8 @@ pub type Complement =
   | nothing        // sleep
   | object         // hold the sea
   | quality        // seem cold
-  | description    // be cold, a stone, in the sea, sleeping or broken
+  | description    // be cold, in the sea, sleeping or broken
+  | identity       // be a stone, or old men
   | infinitive     // can sleep, or can be cold
   | deed           // do sleep, but never "do be"
   | participle     // have slept
@@ -165,7 +166,7 @@ table agrees(form: Form, person: Person) -> Bool {
 }
 
 fn is_auxiliary(complement: Complement) -> Bool {
-  complement is :description | :infinitive | :deed | :participle
+  complement is :description | :identity | :infinitive | :deed | :participle
 }
 
 // Whether a verb with this complement carries meaning of its own, unlike "can" or "have".
@@ -188,7 +189,7 @@ fn begin_complement(complement: Complement, part: Part, sound: Sound) -> State? 
     (:description, :preposition) => phrase_for(:place)
     (:description, :verb(:participle, :object)) => :whole(:verb)
     (:description, :verb(:gerund, next)) if is_main(next) => after_verb(next)
-    (:description, _) => Phrase { role: :object }.next(part, sound)
+    (:identity, _) => Phrase { role: :object }.next(part, sound)
     (:infinitive, :verb(:base | :be, next)) if is_main(next) => after_verb(next)
     (:deed, :verb(:base, next)) if is_main(next) => after_verb(next)
     (:participle, :verb(:participle, next)) if is_main(next) => after_verb(next)

@@ -21,7 +21,7 @@ table Token | part: Part {
   holds     | :verb(:third, :object)
   broken    | :verb(:participle, :object)
   seems     | :verb(:third, :quality)
-  am        | :verb(:am, :description)
+  am        | :verb(:am, :identity)
   are       | :verb(:are, :description)
   was       | :verb(:was, :description)
   be        | :verb(:be, :description)

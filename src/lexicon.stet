@@ -66,13 +66,6 @@ fn small_words() -> List<(Text, Entry)> {
     (:object_pronoun, "ourselves themselves mine yours hers ours theirs"),
     (:name, "nobody somebody everybody anybody someone everyone anyone nothing something"),
     (:name, "everything anything none"),
-    (:verb(:be, :description), "be"),
-    (:verb(:am, :description), "am"),
-    (:verb(:third, :description), "is isn't"),
-    (:verb(:are, :description), "are were aren't weren't"),
-    (:verb(:was, :description), "was wasn't"),
-    (:verb(:participle, :description), "been"),
-    (:verb(:gerund, :description), "being"),
     (:verb(:base, :participle), "have haven't"),
     (:verb(:third, :participle), "has hasn't"),
     (:verb(:past, :participle), "had hadn't"),
@@ -85,7 +78,6 @@ fn small_words() -> List<(Text, Entry)> {
     (:verb(:past, :deed), "did didn't"),
     (:verb(:past, :infinitive), "can could may might must shall should will would cannot"),
     (:verb(:past, :infinitive), "can't couldn't mustn't shan't shouldn't won't wouldn't"),
-    (:contraction(:description), "i'm you're he's she's it's we're they're that's there's"),
     (:contraction(:infinitive), "i'll you'll he'll she'll it'll we'll they'll let's"),
     (:contraction(:infinitive), "i'd you'd he'd she'd we'd they'd"),
     (:contraction(:participle), "i've you've we've they've i'd you'd he'd she'd we'd they'd"),
@@ -110,7 +102,23 @@ fn small_words() -> List<(Text, Entry)> {
     (:degree, "so too"),
   ]
 
-  groups.flat_map(((part, words)) => uninflected(part, words))
+  (forms_of_be(:description) + forms_of_be(:identity) + groups).flat_map(
+    ((part, words)) => uninflected(part, words)
+  )
+}
+
+// Each has two readings, since "old" can end "they are old", or lead on to "men".
+fn forms_of_be(complement: Complement) -> List<(Part, Str)> {
+  [
+    (:verb(:be, complement), "be"),
+    (:verb(:am, complement), "am"),
+    (:verb(:third, complement), "is isn't"),
+    (:verb(:are, complement), "are were aren't weren't"),
+    (:verb(:was, complement), "was wasn't"),
+    (:verb(:participle, complement), "been"),
+    (:verb(:gerund, complement), "being"),
+    (:contraction(complement), "i'm you're he's she's it's we're they're that's there's"),
+  ]
 }
 
 // Small words that no pattern has a place for. They're listed so as not to be guessed to be nouns.
