@@ -192,3 +192,8 @@ test "a noun has just the same words before it after be as after love" {
   phrase = "{each(modifiers)} {each(modifiers)} {each(modifiers)} {each(Thing.all).noun}"
   expect fits("we are {phrase}") == fits("we love {phrase}")
 }
+
+test "being doesn't take another -ing verb" {
+  expect fits(each("The boat is being held", "The sea has been holding a boat"))
+  expect not fits("The war is being driving a sea")
+}
