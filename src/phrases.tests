@@ -1,5 +1,7 @@
 // Keeps whole sentences of plain English, and of near misses, and reads what the partner says.
+import ./inflection
 import ./screen { last_reply, listed_poems, printed_poem, printed_words }
+import ./vocabulary
 
 // A sentence that fits is the poem at once. In any other, a word is said to be in the way.
 fn fits(sentence: Str) -> Bool {
@@ -196,4 +198,26 @@ test "a noun has just the same words before it after be as after love" {
 test "being doesn't take another -ing verb" {
   expect fits(each("The boat is being held", "The sea has been holding a boat"))
   expect not fits("The war is being driving a sea")
+}
+
+test "no known verb's -ing form follows being, though each follows are and been" {
+  (stems, end) = each(
+    (vocabulary.intransitive_verbs, ""),
+    (vocabulary.transitive_verbs, "the darkness"),
+    (vocabulary.linking_verbs, "afraid"),
+    (vocabulary.verbs_before_to, "to be afraid"),
+  )
+  for stem in stems.words() {
+    rest = "{inflection.with_ing(stem)} {end}"
+    expect fits("we are {rest}") and fits("we have been {rest}")
+    expect not fits("we are being {rest}")
+  }
+}
+
+test "being takes all else that are takes" {
+  start = each("we are being", "they're being", "we have been being", "we are being not")
+  expect not fits("{start} {each("being afraid", "having children", "gimbling the darkness")}")
+  expect fits(
+    "{start} {each("afraid", "too tall", "charming", "brought", "under me", "sleeping children")}"
+  )
 }
