@@ -54,6 +54,7 @@ None.
 - "This" and "that" can go before a noun that isn't counted, as in "that silence".
 - A determiner can go with an owner that ends in 's, as in "an old man's hands", or with what's owned, as in "a children's book". The verb agrees with what's owned. The apostrophe of "the boys' hands" isn't part of a word, so "boys" is no owner.
 - After any form of "be", a noun takes the determiners, adjectives and owners that it can after "love". "Seem" takes an adjective, but no noun.
+- "Being" takes no -ing verb, so "is being sleeping" doesn't fit. An -ing word can still follow it as an adjective before a noun or after "very", "so" or "too", or if it isn't a known verb, as in "is being charming".
 - One "very" can go before any adjective. "So" and "too" can only go before one that completes a verb, as in "is too cold".
 - An adverb that can follow a verb can follow its object instead, as in "We hold the sea again". One such as "never" or "often" only goes before a verb.
 - A suggestion's mood and spacing are measured from its words. Its mood is the commonest among them, and in a tie the one that comes first, or plain if none has one. It's close if it skips at most 2.5 words between picks on average, and loose up to 5.5, with no gap counted as more than 12.

@@ -24,6 +24,7 @@ pub type Complement =
   | object         // hold the sea
   | quality        // seem cold
   | description    // be cold, in the sea, sleeping or broken
+  | condition      // being cold, in the sea or broken, but never "being sleeping"
   | identity       // be a stone, or old men
   | infinitive     // can sleep, or can be cold
   | deed           // do sleep, but never "do be"
@@ -34,6 +35,7 @@ pub type Part =
   | article(Sound)
   | determiner(Number)
   | adjective
+  | verbal_adjective  // A verb with -ing, as in "the sleeping town".
   | very
   | degree  // "So" or "too", before an adjective.
   | noun(Noun)
@@ -56,7 +58,7 @@ pub type Part =
 pub fn Part.description(self) -> Str {
   match self {
     :article(_) | :determiner(_) | :owner(_) => "a word that needs a noun"
-    :adjective => "an adjective"
+    :adjective | :verbal_adjective => "an adjective"
     :noun(_) | :name => "a noun"
     :subject_pronoun(_) | :object_pronoun | :relative => "a pronoun"
     :verb(_, _) | :contraction(_) => "a verb"
@@ -65,6 +67,8 @@ pub fn Part.description(self) -> Str {
     :conjunction | :subordinator => "a conjunction"
   }
 }
+
+fn Part.is_adjective(self) -> Bool { self is :adjective | :verbal_adjective }
 
 // What a noun phrase is for. A source is the phrase after "of".
 pub type Role =
@@ -150,7 +154,7 @@ pub fn State.next(self, part: Part, sound: Sound) -> State? {
       else => begin_complement(complement, part, sound)
     }
     :after_modifier(complement) => begin_complement(complement, part, sound)
-    :after_degree => if part == :adjective { :whole(:modifier) } else { none }
+    :after_degree => if part.is_adjective() { :whole(:modifier) } else { none }
     :whole(ending) => go_on(ending, part)
   }
 }
@@ -166,7 +170,7 @@ table agrees(form: Form, person: Person) -> Bool {
 }
 
 fn is_auxiliary(complement: Complement) -> Bool {
-  complement is :description | :identity | :infinitive | :deed | :participle
+  complement is :description | :condition | :identity | :infinitive | :deed | :participle
 }
 
 // Whether a verb with this complement carries meaning of its own, unlike "can" or "have".
@@ -184,10 +188,11 @@ fn after_verb(complement: Complement) -> State {
 
 fn begin_complement(complement: Complement, part: Part, sound: Sound) -> State? {
   match (complement, part) {
-    (:quality | :description, :adjective | :owner(_)) => :whole(:modifier)
-    (:quality | :description, :very | :degree) => :after_degree
-    (:description, :preposition) => phrase_for(:place)
-    (:description, :verb(:participle, :object)) => :whole(:verb)
+    (:quality | :description | :condition, :adjective | :owner(_)) => :whole(:modifier)
+    (:quality | :description, :verbal_adjective) => :whole(:modifier)
+    (:quality | :description | :condition, :very | :degree) => :after_degree
+    (:description | :condition, :preposition) => phrase_for(:place)
+    (:description | :condition, :verb(:participle, :object)) => :whole(:verb)
     (:description, :verb(:gerund, next)) if is_main(next) => after_verb(next)
     (:identity, _) => Phrase { role: :object }.next(part, sound)
     (:infinitive, :verb(:base | :be, next)) if is_main(next) => after_verb(next)
@@ -213,7 +218,7 @@ fn go_on(ending: Ending, part: Part) -> State? {
 
 fn Phrase.next(self, part: Part, sound: Sound) -> State? {
   if @sound is some(needed) and needed != sound { return none }
-  if @needs_adjective and part != :adjective { return none }
+  if @needs_adjective and not part.is_adjective() { return none }
   is_empty = @determiner is none and @adjectives == 0
   match part {
     :article(next) if is_empty =>
@@ -222,7 +227,7 @@ fn Phrase.next(self, part: Part, sound: Sound) -> State? {
     // The words so far go with the owner, which then stands where "her" could.
     :owner(noun) if goes_with(@determiner, noun) =>
       :phrase(Phrase { role: @role, determiner: :either })
-    :adjective | :owner(_) if @adjectives < 2 =>
+    :adjective | :verbal_adjective | :owner(_) if @adjectives < 2 =>
       :phrase(Phrase { ..self, adjectives: @adjectives + 1, sound: none, needs_adjective: false })
     :very if @adjectives < 2 => :phrase(Phrase { ..self, sound: none, needs_adjective: true })
     :noun(noun) if goes_with(@determiner, noun) => {

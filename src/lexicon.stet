@@ -26,9 +26,8 @@ fn content_words() -> List<(Text, Entry)> {
     (inflection.plural(stem), Entry { stem, part: :noun(:plural) })
   })
 
-  // As in "the sleeping town".
   verbal_adjectives = vocabulary.intransitive_verbs.words().map(stem => {
-    (inflection.with_ing(stem), Entry { stem, part: :adjective })
+    (inflection.with_ing(stem), Entry { stem, part: :verbal_adjective })
   })
 
   uninflected(:adjective, vocabulary.adjectives)
@@ -66,6 +65,8 @@ fn small_words() -> List<(Text, Entry)> {
     (:object_pronoun, "ourselves themselves mine yours hers ours theirs"),
     (:name, "nobody somebody everybody anybody someone everyone anyone nothing something"),
     (:name, "everything anything none"),
+    (:verb(:gerund, :condition), "being"),
+    (:verb(:gerund, :identity), "being"),
     (:verb(:base, :participle), "have haven't"),
     (:verb(:third, :participle), "has hasn't"),
     (:verb(:past, :participle), "had hadn't"),
@@ -116,7 +117,6 @@ fn forms_of_be(complement: Complement) -> List<(Part, Str)> {
     (:verb(:are, complement), "are were aren't weren't"),
     (:verb(:was, complement), "was wasn't"),
     (:verb(:participle, complement), "been"),
-    (:verb(:gerund, complement), "being"),
     (:contraction(complement), "i'm you're he's she's it's we're they're that's there's"),
   ]
 }

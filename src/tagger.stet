@@ -113,7 +113,7 @@ fn ends_in(word: Str, endings: Str) -> Bool {
 fn kind_of(part: Part) -> Kind {
   match part {
     :noun(_) | :name => :thing
-    :adjective => :quality
+    :adjective | :verbal_adjective => :quality
     :verb(_, _) => :action
     else => :other
   }
@@ -135,22 +135,24 @@ fn suitability(kind: Kind, neighbors: Neighbors) -> Int {
 }
 
 table suits_after(before: Part, kind: Kind) -> Int {
-  :article(_) or :determiner(_) or :owner(_) or :adjective or :of | :action => -4
-  :article(_) or :determiner(_) or :owner(_) or :adjective or :of | :thing  => 1
-  :preposition                   | :thing                                   => 2
+  :article(_) or :determiner(_) or :owner(_) or :of | :action               => -4
+  :article(_) or :determiner(_) or :owner(_) or :of | :thing                => 1
+  :adjective or :verbal_adjective | :action                                 => -4
+  :adjective or :verbal_adjective | :thing                                  => 1
+  :preposition                    | :thing                                  => 2
   :subject_pronoun(_) or :verb(_, :infinitive) or :verb(_, :deed) | :action => 4
   :verb(_, :participle) or :frequency or :negation or :to | :action         => 2
-  :noun(_) or :name or :relative | :action                                  => 1
-  :verb(_, :description) or :verb(_, :quality) or :very | :quality          => 2
-  _                              | _                                        => 0
+  :noun(_) or :name or :relative  | :action                                 => 1
+  :verb(_, :description) or :verb(_, :condition) or :verb(_, :quality) or :very | :quality => 2
+  _                               | _                                       => 0
 }
 
 table suits_before(after: Part, kind: Kind) -> Int {
-  :noun(_) or :owner(_) or :adjective | :quality             => 2
-  :article(_) or :determiner(_) or :object_pronoun | :action => 2
-  :subject_pronoun(:third)            | :action              => 1
-  :of or :verb(_, _)                  | :thing               => 2
-  _                                   | _                    => 0
+  :noun(_) or :owner(_) or :adjective or :verbal_adjective | :quality => 2
+  :article(_) or :determiner(_) or :object_pronoun | :action          => 2
+  :subject_pronoun(:third) | :action                                  => 1
+  :of or :verb(_, _)       | :thing                                   => 2
+  _                        | _                                        => 0
 }
 
 // The sound that decides between "a" and "an".

@@ -20,7 +20,7 @@ test "neighbors decide between a known word's parts of speech" {
   expect best_guesses("she rose")[1] == :verb(:past, :nothing)
   expect best_guesses("the cold stone")[1] == :adjective
   expect best_guesses("the cold of winter")[1] == :noun(:mass)
-  expect best_guesses("a sleeping town")[1] == :adjective
+  expect best_guesses("a sleeping town")[1] == :verbal_adjective
 }
 
 test "an unknown word is a verb when an object follows it" {
