@@ -221,3 +221,21 @@ test "being takes all else that are takes" {
     "{start} {each("afraid", "too tall", "charming", "brought", "under me", "sleeping children")}"
   )
 }
+
+fn blames(prose: Str, names: Str) -> List<Text> {
+  last_reply(prose, ["keep {names}"]).filter_map(line => {
+    line.cut_text(" is in the way.").1.map(_ => Text(line.split('"').list()[1]))
+  })
+}
+
+test "a name is still a name when it begins a sentence" {
+  expect fits("Mary sleeps. We love Mary.")
+  listed = listed_poems(last_reply("Mary sleeps. We love Mary.", ["page"]))
+  expect not listed.is_empty() and listed.all(row => row.poem != "Mary")
+  expect blames("Mary sleeps. We love Mary.", "Mary#1 sleeps") == []
+  expect blames("Elizabeth loved the sea, and we loved Elizabeth.", "Elizabeth#1 loved#1 the sea")
+    == []
+  expect fits("Pilgrims sleep. We love pilgrims.")
+}
+
+test "a name is a name after Mr." { expect blames("Mr. Darcy sleeps.", "Darcy sleeps") == [] }
