@@ -80,8 +80,12 @@ on a very short page, or in prose with few words of feeling, and now and then it
 few words kept. It doesn't mean that no other poem exists, so try `more`.
 
 Parts of speech are guesses, from about 1,200 common words and from endings and neighbors, so a poem
-can misread a rare word. A turn on a page of 1,500 words takes a second or two, and the time grows in
-step with the page. It can take up to twice as long when a mood or a spacing is hard to find.
+can misread a rare word. A word with a capital in mid-sentence, or after "Mr.", "Mrs.", "Ms." or
+"Dr.", is read as a name, and then it's one wherever it has its capital. A name that only ever begins
+sentences is still guessed, and one that's a common word too, such as "Rose", is read as that word.
+
+A turn on a page of 1,500 words takes a second or two, and the time grows in step with the page. It
+can take up to twice as long when a mood or a spacing is hard to find.
 
 ## How sure it is
 

@@ -24,7 +24,11 @@ data Neighbors { before: Part?, after: Part? }
 
 pub fn tag(page: Page) -> List<Tagged> {
   spellings = page.words.map(word => spelling(word.text))
-  options = List.filled_by(spellings.size, index => entries_for(page, index, spellings[index]))
+  names = capitalized_in_mid_sentence(page, spellings)
+  options = List.filled_by(spellings.size, index => {
+    entries_for(page.words[index].text, spellings[index], names)
+  })
+
   var tagged = List<Tagged>()
   for index, entries in options {
     before = if runs_on(page, index) { tagged[index - 1].guesses.first()?.part } else { none }
@@ -46,17 +50,35 @@ fn runs_on(page: Page, index: Size) -> Bool {
   0 < index < page.words.size and page.words[index].gap.is_blank()
 }
 
-fn entries_for(page: Page, index: Size, word: Str) -> List<Entry> {
+const titles: List<Text> = ["mr", "mrs", "ms", "dr"]
+
+fn opens_sentence(page: Page, index: Size) -> Bool {
+  if index == 0 { return true }
+  (before, gap) = (page.words[index - 1].text, page.words[index].gap)
+  is_after_title = has_capital(before) and titles.has(spelling(before))
+  marks = if is_after_title { gap.trim_prefix(".") } else { gap }
+  marks.chars.any(c => c is '.' | '!' | '?' | '"' | '“')
+    or before.ends_with(".")  // The last stop of initials can end a sentence.
+}
+
+fn capitalized_in_mid_sentence(page: Page, spellings: [Text]) -> Set<Text> {
+  var found = Set<Text>()
+  for index, word in page.words {
+    if is_capitalized(word.text) and not opens_sentence(page, index) { found.add(spellings[index]) }
+  }
+
+  found
+}
+
+// `word` is the text's spelling. If it's one of `names`, any capital makes it a name, unless it's
+// a known word or an owner.
+fn entries_for(text: Str, word: Str, names: Set<Text>) -> List<Entry> {
   known = lexicon.look_up(word)
   if not known.is_empty() or lexicon.unplaceable.has(word) { return known }
 
-  text = page.words[index].text
-  opens_sentence = index == 0
-    or page.words[index].gap.chars.any(c => c is '.' | '!' | '?' | '"' | '“')
-    or page.words[index - 1].text.ends_with(".")  // The last stop of initials can end a sentence.
   parts: List<Part> = if word.strip_suffix("'s") is some(noun) {
     if is_capitalized(text) { [Part.determiner(:either)] + as_owner(noun) } else { as_owner(noun) }
-  } else if is_capitalized(text) and not opens_sentence {
+  } else if has_capital(text) and names.has(word) {
     [:name]
   } else {
     by_ending(word)
@@ -74,9 +96,9 @@ fn as_owner(word: Str) -> List<Part> {
   if owners.is_empty() { [:owner(:countable)] } else { owners }
 }
 
-fn is_capitalized(text: Str) -> Bool {
-  text.chars.first() is some(c) and unicode.is_upper(c) and text.chars.any(unicode.is_lower)
-}
+fn has_capital(text: Str) -> Bool { text.chars.first() is some(c) and unicode.is_upper(c) }
+
+fn is_capitalized(text: Str) -> Bool { has_capital(text) and text.chars.any(unicode.is_lower) }
 
 fn by_ending(word: Str) -> List<Part> {
   if word.bytes.all(byte => byte.is_digit() or ",.:".has(byte)) {
