@@ -239,3 +239,26 @@ test "a name is still a name when it begins a sentence" {
 }
 
 test "a name is a name after Mr." { expect blames("Mr. Darcy sleeps.", "Darcy sleeps") == [] }
+
+test "the page's own a or an fits" {
+  expect fits(
+    each(
+      "We found a utopia",
+      "We found an onerous task",
+      "An unidentified boat sleeps",
+      "A unanimous crowd sleeps",
+      "We found an FBI man",
+      "We found an 11-year-old boy",
+    )
+  )
+}
+
+test "the other article isn't offered, even for the same word elsewhere" {
+  prose = "We found an island, the utopia, a utopia."
+  listed = listed_poems(last_reply(prose, ["keep found utopia#1"]))
+  expect not listed.is_empty() and listed.all(row => not row.poem.contains("an utopia"))
+}
+
+test "a capital A in mid-sentence says nothing about the next word" {
+  expect blames("We found vitamin A intake.", "A intake") == ["A"]
+}
