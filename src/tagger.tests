@@ -96,3 +96,56 @@ test "a word that's a name in mid-sentence is just a name wherever it has its ca
     expect if is_name { parts == [:name] } else { not parts.is_empty() and not parts.has(:name) }
   }
 }
+
+// An article, or something like one, and what it says of a word right after it.
+table Article | text: Str    | sound: Sound? {
+  a           | " with a"    | :consonant
+  an          | " with an"   | :vowel
+  opening_a   | ". A"        | :consonant
+  quoted_a    | ", “A"       | :consonant
+  capital_an  | " with An"   | :vowel
+  vitamin     | " vitamin A" | none
+  titled      | " Dr. A"     | none
+  the         | " with the"  | none
+  ending      | " with sea"  | none
+}
+
+table Parting | text: Str   | is_right_before: Bool {
+  spaces      | "  "        | true
+  unbroken    | "\u{a0}"    | true
+  line_end    | " \n\t"     | true
+  comma       | ", "        | false
+  bracket     | "\n("       | false
+  empty_line  | "\n\n"      | false
+  stars       | "\n* * *\n" | false
+}
+
+// The words with the same `key` are spelled alike.
+table Following | text: Str   | key: Int | guess: Sound {
+  utopia        | "utopia"    | 1        | :vowel
+  shouted       | "UTOPIA"    | 1        | :vowel
+  broken        | "uto-\npia" | 1        | :vowel
+  plural        | "utopias"   | 2        | :vowel
+  initials      | "FBI"       | 3        | :consonant
+  number        | "11"        | 4        | :consonant
+}
+
+test "a word takes the first article that the page has right before its spelling, or else a guess" (
+  phrases: List<(Article, Parting, Following)>,
+) {
+  var prose = "We sleep", places = List<Size>()
+  for (article, parting, word) in phrases {
+    prose.add(article.text)
+    places.push(Page.new(prose).words.size)
+    prose.add(parting.text + word.text)
+  }
+
+  tagged = tag(Page.new(prose))
+  for at, (_, _, word) in phrases {
+    given = phrases.filter_map(((article, parting, other)) => {
+      if other.key == word.key and parting.is_right_before { article.sound } else { none }
+    })
+
+    expect tagged[places[at]].sound == (given.first() else word.guess)
+  }
+}
