@@ -34,7 +34,8 @@ None.
 - Two or more single letters, each followed by a full stop, with no space between, are one word. It's printed with its stops, and can be typed with or without the last. "sea.The" is two words, and so are "U.S.Army" and "U.S.A" with no last stop. Like any word, initials can be part of a longer one, as in "anti-U.S.", "U.S.-led" and "U.S.'s".
 - A word that's all in capitals doesn't make a name, but "MARY" is one if "Mary" is.
 - The stop of "Mr.", "Mrs.", "Ms." or "Dr." ends no sentence, in capitals too. That of "ms." or "dr.", with no capital, does. No pattern has a place for a title as such, so "Mr" is guessed like any other word.
-- Initials are read as a noun or an adjective, and take "a" or "an" by the name of their first letter.
+- Initials are read as a noun or an adjective, and unless the page shows otherwise, take "a" or "an" by the name of their first letter.
+- An article is right before a word if only spaces of any kind, and at most one line's end, come between. So one that's before an empty line says nothing about the next word. The page is trusted even where it's wrong, as in "a island".
 - Where a line ends in a letter and a hyphen, typeset and soft ones included, and the very next line begins with a small letter, the pieces are one word, over any number of lines. Spaces at either line's edge don't matter. The word has the spelling, the part of speech and the mood that it would have without that hyphen.
 - Such a word is kept, struck and freed whole. The page in play marks each piece, hyphen and all, as in `[win-]` and `[dow]`, and on the emptied page each piece stands where it stood, with its hyphen. For `@N`, and for the line breaks of `draft` and `done`, the word belongs to the line where it begins.
 - The pieces of a word that a fold cuts are treated in the same way, with no hyphen added. If a fold comes just before a hyphen that breaks a word, that hyphen is a piece by itself.

@@ -84,6 +84,10 @@ can misread a rare word. A word with a capital in mid-sentence, or after "Mr.", 
 "Dr.", is read as a name, and then it's one wherever it has its capital. A name that only ever begins
 sentences is still guessed, and one that's a common word too, such as "Rose", is read as that word.
 
+A word takes the "a" or "an" that the page first has right before its spelling. A capital "A" only
+counts where it begins a sentence. For any other word the article is guessed from its first letters,
+and the guess can be wrong, as in "an utopia".
+
 A turn on a page of 1,500 words takes a second or two, and the time grows in step with the page. It
 can take up to twice as long when a mood or a spacing is hard to find.
 

@@ -13,7 +13,7 @@ test "a draft fits if it's one or more whole sentences" {
   expect fits_whole(
     each("rain falls", "the sea holds an island we sleep", "we sleep and rain falls")
   )
-  expect not fits_whole(each("", "the sea holds the", "the sea holds a island", "most rain falls"))
+  expect not fits_whole(each("", "the sea holds the", "the sea holds a, island", "most rain falls"))
 }
 
 // The search is asked for a poem with all the kept words, once every other word is struck.

@@ -223,9 +223,11 @@ test "initials are found with or without their last stop, wherever a word can be
 }
 
 test "initials name or describe a thing, and take a or an by the name of their first letter" {
+  // With a comma after it, the page's article says nothing about the next word.
   (prose, fits) = each(
     (each("The U.S. sleeps", "A U.S. army sleeps", "An F.B.I. man sleeps"), true),
-    (each("U.S. the war", "An U.S. army sleeps", "A F.B.I. man sleeps"), false),
+    (each("A, U.S. army sleeps", "An, F.B.I. man sleeps"), true),
+    (each("U.S. the war", "An, U.S. army sleeps", "A, F.B.I. man sleeps"), false),
   )
   expect last_reply(prose, ["keep @1"]).has("The poem:") == fits
 }

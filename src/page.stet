@@ -47,10 +47,11 @@ fn as_given(prose: Str) -> Page {
   Page { lines, words }
 }
 
-// A line's end counts as a space.
+// It has a line feed for each line's end, and leaves out the text of any whole lines between.
 fn gap_between(lines: [Text], before: Piece, after: Piece) -> Text {
   if before.line == after.line { return lines[after.line][before.end()..after.start] }
-  "{lines[before.line][before.end()..]} {lines[after.line][..after.start]}"
+  line_ends = "\n".repeat(after.line - before.line)
+  "{lines[before.line][before.end()..]}{line_ends}{lines[after.line][..after.start]}"
 }
 
 // Words are moved to the folded lines, and not read again, so that no fold can make or change one.

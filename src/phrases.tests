@@ -3,7 +3,8 @@ import ./inflection
 import ./screen { last_reply, listed_poems, printed_poem, printed_words }
 import ./vocabulary
 
-// A sentence that fits is the poem at once. In any other, a word is said to be in the way.
+// A sentence that fits is the poem at once. In any other, a word is said to be in the way. A
+// wrong article needs a comma after it, since one that's right before its word is trusted.
 fn fits(sentence: Str) -> Bool {
   reply = last_reply(sentence, ["keep @1"])
   if reply.has("The poem:") {
@@ -80,7 +81,7 @@ test "a determiner before an owner goes with the owner, or else with what's owne
 
 test "an owner needs no determiner where an adjective or a name needs none" {
   expect fits(each("mother's children sleep", "Ishmael's mother sleeps", "the sea is mother's"))
-  expect not fits(each("a mother's sleeps", "an mother's children sleep", "we bring a mother's"))
+  expect not fits(each("a mother's sleeps", "an, mother's children sleep", "we bring a mother's"))
 }
 
 test "very goes before an adjective, and so and too before one that completes a verb" {
@@ -92,7 +93,7 @@ test "very goes before an adjective, and so and too before one that completes a 
       "The sea seems so cold",
     )
   )
-  expect not fits(each("The sea very sleeps", "An very old man sleeps", "The so cold sea sleeps"))
+  expect not fits(each("The sea very sleeps", "An, very old man sleeps", "The so cold sea sleeps"))
 }
 
 test "only very strengthens an adjective before a noun, in any place" {

@@ -29,6 +29,7 @@ pub fn tag(page: Page) -> List<Tagged> {
     entries_for(page.words[index].text, spellings[index], names)
   })
 
+  sounds = sounds_on_page(page, spellings)
   var tagged = List<Tagged>()
   for index, entries in options {
     before = if runs_on(page, index) { tagged[index - 1].guesses.first()?.part } else { none }
@@ -36,7 +37,7 @@ pub fn tag(page: Page) -> List<Tagged> {
     tagged.push(Tagged {
       spelling: spellings[index],
       guesses: ranked(entries, Neighbors { before, after }),
-      sound: first_sound(spellings[index]),
+      sound: sounds.get(spellings[index]) else first_sound(spellings[index]),
       is_known: not lexicon.look_up(spellings[index]).is_empty(),
       is_capitalized: is_capitalized(page.words[index].text),
     })
@@ -177,7 +178,31 @@ table suits_before(after: Part, kind: Kind) -> Int {
   _                        | _                                        => 0
 }
 
-// The sound that decides between "a" and "an".
+// For each spelling that stands right after "a" or "an", the sound that the first of those shows.
+fn sounds_on_page(page: Page, spellings: [Text]) -> Map<Text, Sound> {
+  var sounds = Map<Text, Sound>()
+  for index in 1..spellings.size {
+    is_right_after = runs_on(page, index) and page.words[index].gap.count("\n") <= 1
+    if is_right_after
+        and not sounds.has(spellings[index])
+        and article_at(page, index - 1, spellings[index - 1]) is some(sound) {
+      sounds[spellings[index]] = sound
+    }
+  }
+
+  sounds
+}
+
+// In mid-sentence, a capital "A" is more likely a letter, as in "vitamin A".
+fn article_at(page: Page, index: Size, word: Str) -> Sound? {
+  match word {
+    "an" => :vowel
+    "a" if not has_capital(page.words[index].text) or opens_sentence(page, index) => :consonant
+    else => none
+  }
+}
+
+// A guess at the sound that decides between "a" and "an".
 fn first_sound(word: Str) -> Sound {
   if "hour honest honor honour heir 8 unin unim".words().any(start => word.starts_with(start)) {
     return :vowel
