@@ -1,3 +1,5 @@
+import ./tagger
+
 const prose = "The sea, the cold sea,\n\ndoesn’t sleep."
 
 fn find(name: Str, wanted: Mark = :kept, marked: [(Size, Mark)] = []) -> List<Size> {
@@ -30,6 +32,12 @@ table Piece  | printed: Str | keys: Str {
   letter     | "N"          | "n"
   ligature   | "\u{fb01}"   | "fi"
   triple     | "\u{fb04}"   | "ffl"
+  oe         | "œ"          | "oe"
+  capital_oe | "Œ"          | "oe"
+  ae         | "æ"          | "AE"
+  capital_ae | "Æ"          | "ae"
+  long_ae    | "ǣ"          | "aē"
+  marked_ae  | "æ\u{304}"   | "ǣ"
   long_s     | "ſ"          | "s"
   wide       | "ｗ"         | "w"
   bold       | "𝐁"          | "b"
@@ -51,6 +59,13 @@ test "a word is found by its keys, or by a copy of it, however it's typeset" (pi
   printed = pieces.map(piece => piece.printed).join("")
   expect find_in("a {printed} a", pieces.map(piece => piece.keys).join("")) == [1]
   expect find_in("a {printed} a", printed) == [1]
+}
+
+test "a word is read in the same way as its keys, however it's typeset" (pieces: Pieces) {
+  printed = Page.new(pieces.map(piece => piece.printed).join(""))
+  keys = Page.new(pieces.map(piece => piece.keys).join(""))
+  expect tagger.tag(printed).map(word => (word.spelling, word.sound))
+    == tagger.tag(keys).map(word => (word.spelling, word.sound))
 }
 
 test "a word is found when it's copied with any punctuation around it" {
