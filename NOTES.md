@@ -41,7 +41,7 @@ None.
 - The pieces of a word that a fold cuts are treated in the same way, with no hyphen added. If a fold comes just before a hyphen that breaks a word, that hyphen is a piece by itself.
 - A page that isn't UTF-8 or has no words is refused with exit code 1. So is a paste with a line that fills the terminal's limit of 4,095 bytes, since its end may be lost. A file that can't be read gives 2.
 - The writer can overrule any mark, including the partner's. But striking a stretch or a line goes around kept words.
-- A word is found whatever its capitals and the punctuation around it. A ligature, or a typeset apostrophe or hyphen, can be typed with plain keys.
+- A word is found whatever its capitals and the punctuation around it. A ligature, including "œ" and "æ", or a typeset apostrophe or hyphen, can be typed with plain keys. It counts as those keys for `#` numbers and parts of speech too, and is printed as the page has it.
 - A repeated word needs no number if only one of them is unstruck, or for `free`, if only one is marked. For `break`, `stanza`, `join` and `swap` it needs none if only one is kept, and as `swap`'s OTHER, if only one is within reach. Only those are offered when it's unclear. If any name in a command is unclear, the command does nothing.
 - `break`, `stanza`, `join` and `swap` do nothing at all if a single WORD isn't kept, a stretch or a line has no kept word, or OTHER isn't within reach. They name the first such fault. A repeated word of which none is kept, or none within reach, is refused in that way, with no question.
 - The ends of a stretch needn't be kept for `break`, `stanza` or `join`. If an end is repeated and none of them is kept, all are offered. `swap` refuses a stretch or a line, even one with just one kept word.

@@ -242,7 +242,9 @@ pub fn spelling(text: Str) -> Text {
     if not unicode.is_default_ignorable(c) { plain.push_char(key_for(c)) }
   }
 
-  unicode.nfc(unicode.lower(unicode.nfkc(plain)))
+  // Unicode takes œ and æ for letters. They're replaced while any accents on them are apart.
+  apart = unicode.nfd(unicode.lower(unicode.nfkc(plain)))
+  unicode.nfc(apart.replace("œ", "oe").replace("æ", "ae"))
 }
 
 // The key that's pressed for a typeset apostrophe or hyphen.
