@@ -1,7 +1,7 @@
 # Notes
 
 ## Open questions about the spec
-None.
+- Should a title be part of the name after it? The ticket only says that its stop ends no sentence. So "Darcy sleeps" fits, but "We love Mr. Darcy" doesn't, and a "Mr" that begins a sentence can be misread as a verb.
 
 ## Rules that must always hold
 1. At any width, my poem has only whole words from the prose as I gave it, each used once, in the page's order.
@@ -23,6 +23,7 @@ None.
 17. With `--width N`, no line of the folded page is wider than N columns, apart from spaces at its end.
 18. Folding adds no character, and loses none but the spaces at the folds.
 19. `--width` never changes the words, their spellings, their `#` numbers or their parts of speech. When I mark the same words, it never changes which poems are suggested, or the partner's moves. If every line already fits, it changes nothing.
+20. If my kept words fit a sentence pattern, I'm never told that one is in the way.
 
 ## Other rules
 - Lines are never run together, and without `--width` a paragraph that's pasted as one line stays one line. Any of Unicode's line ends, including a bare carriage return and a form feed, ends a line. A tab becomes spaces up to the next eighth column, and any other control character becomes one space. Marks that take no room, such as those for direction, are dropped.
@@ -33,7 +34,7 @@ None.
 - A word is a run of letters and digits, with any apostrophes or hyphens inside it, and any comma, point or colon between two digits. Poems keep each word's capitals, and have no punctuation but what's part of a word.
 - Two or more single letters, each followed by a full stop, with no space between, are one word. It's printed with its stops, and can be typed with or without the last. "sea.The" is two words, and so are "U.S.Army" and "U.S.A" with no last stop. Like any word, initials can be part of a longer one, as in "anti-U.S.", "U.S.-led" and "U.S.'s".
 - A word that's all in capitals doesn't make a name, but "MARY" is one if "Mary" is.
-- The stop of "Mr.", "Mrs.", "Ms." or "Dr." ends no sentence, in capitals too. That of "ms." or "dr.", with no capital, does. No pattern has a place for a title as such, so "Mr" is guessed like any other word.
+- The stop of "Mr.", "Mrs.", "Ms." or "Dr." ends no sentence, in capitals too. That of "ms." or "dr.", with no capital, does.
 - Initials are read as a noun or an adjective, and unless the page shows otherwise, take "a" or "an" by the name of their first letter.
 - An article is right before a word if only spaces of any kind, and at most one line's end, come between. So one that's before an empty line says nothing about the next word. The page is trusted even where it's wrong, as in "a island".
 - Where a line ends in a letter and a hyphen, typeset and soft ones included, and the very next line begins with a small letter, the pieces are one word, over any number of lines. Spaces at either line's edge don't matter. The word has the spelling, the part of speech and the mood that it would have without that hyphen.

@@ -58,10 +58,10 @@ On harbour.txt, `keep mother winter`, `strike kept` and `choose 1` end like this
 | `page`, `text` | see the page as it stands, or as it was |
 | `help`, `quit` | list the commands, or leave |
 
-A WORD is spelled as on the page. `she#2` is the second "she", `cold..nets` is a stretch, and `@3` or
-`@3-5` is whole lines. Kept words are shown in [brackets], and struck ones as dots. In a suggestion,
-`/` ends a line and `//` a stanza. If no sentence pattern fits, the partner names the kept word that's
-in the way, and says what to free.
+A WORD is spelled as on the page, though `phoenix` finds "phœnix" and `fire` finds "ﬁre". `she#2` is
+the second "she", `cold..nets` is a stretch, and `@3` or `@3-5` is whole lines. Kept words are shown
+in [brackets], and struck ones as dots. In a suggestion, `/` ends a line and `//` a stanza. If no
+sentence pattern fits, the partner names the kept word that's in the way, and says what to free.
 
 The *draft* is the kept words, in the page's order, and revising it never gives the partner a turn.
 `break`, `stanza` and `join` give a kept word a *setting*, which holds in the suggestions and in every
@@ -106,6 +106,7 @@ proofs don't rule out a crash.
   none of the struck ones. So does the poem for `show`, `draft` or the game's end.
 - Every suggestion fits the sentence patterns. If any poem with all the kept words and no struck ones
   fits them, there's a suggestion.
+- If any such poem fits, such as the kept words alone, the advice blames no word.
 - There are at most three suggestions. No two are spelled alike, wherever their words stand, and no
   two are labeled with the same mood and spacing.
 - Looking up poem N, for `show` or `choose`, gives the words of the Nth suggestion.
@@ -137,6 +138,8 @@ proofs don't rule out a crash.
 - Folding a line to N columns leaves no text past column N, and keeps every character once and in
   order, except for spaces at the folds. A line that fits is left whole. This takes the line's
   characters and their widths as given.
+- Folding a page leaves it with the same words, in the same order, and with the same text and the
+  same punctuation before each for the partner to read. Where their pieces stand is only tested.
 
 **Only tested:**
 - `show N` and `choose N` print the poem that was listed under N, with each word in its original
@@ -165,4 +168,6 @@ proofs don't rule out a crash.
   the first two requests each bring one, as slow/more.sh checks when it's run.
 - A paste on a real terminal gives the same game as its file, or is refused as cut short. That's
   tested on Linux alone.
+- Which words are names, and which article each takes. Generated pages are checked against the rules
+  above.
 - Reading the page and the commands, guessing parts of speech, and the patterns themselves.

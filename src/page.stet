@@ -56,6 +56,10 @@ fn gap_between(lines: [Text], before: Piece, after: Piece) -> Text {
 
 // Words are moved to the folded lines, and not read again, so that no fold can make or change one.
 fn Page.folded(self, width: Width) -> Page {
+  claim result.words.size == @words.size and every at, word in @words {
+    result.words[at].text == word.text and result.words[at].gap == word.gap
+  }
+
   rows = @lines.map(line => fold(line, width))
   var lines = List<Text>(), first_lines = List<Size>()
   for line_rows in rows {

@@ -8,6 +8,7 @@ import ./names { Names, quoted }
 import ./obstacles { Obstacle }
 import ./page { Page }
 import ./partner { Move, Plan }
+import ./paths { has_poem }
 import ./suggestions { Offer, Reading }
 import ./view
 
@@ -128,6 +129,9 @@ fn Session.position(self) -> List<Text> {
 }
 
 fn Session.advice(self) -> List<Text> {
+  // No word is blamed while any poem has all the kept words and no struck ones.
+  claim if has_poem(@reading.words, @board.marks) { obstacles.find never called }
+
   if @board.offers.is_empty() {
     return @explain(obstacles.find(@reading.words, @board.marks))
   }
