@@ -91,6 +91,20 @@ and the guess can be wrong, as in "an utopia".
 A turn on a page of 1,500 words takes a second or two, and the time grows in step with the page. It
 can take up to twice as long when a mood or a spacing is hard to find.
 
+## Limits
+
+- A terminal can change a paste before the program reads it, as with Windows line ends or Ctrl-U, so
+  a file is safer. It also cuts a very long command with no warning.
+- Common words can be misread too: "guest" is taken for an adjective. A name takes no determiner, so
+  "the Atlantic" doesn't fit.
+- A title isn't part of the name after it, so "We love Mr. Darcy" doesn't fit.
+- The patterns lack some plain sentences, such as "There was a boat", "We are here", "Do not sleep"
+  and "The sea sleeps and wakes". `done` still finishes such a poem, since it takes any kept words.
+- The game ends by itself when a turn leaves every word decided and the kept words fit a pattern. It
+  then prints the suggestion's lines, which may not be the draft's, and it can't be undone.
+- `more` isn't a move for `undo`.
+- A WORD that begins with `@` always means lines, so "@alice" is typed `alice`.
+
 ## How sure it is
 
 The proofs are about where words stand and their *marks*: kept, struck or undecided. They take the
@@ -166,8 +180,8 @@ proofs don't rule out a crash.
 - Plain statements are the usual suggestions, on two pages with no marks.
 - `more` brings a new poem, or says that it hasn't found one. With any one word kept on those pages,
   the first two requests each bring one, as slow/more.sh checks when it's run.
-- A paste on a real terminal gives the same game as its file, or is refused as cut short. That's
-  tested on Linux alone.
+- Plain prose that's pasted on a real terminal arrives whole, or is refused because a line was cut
+  short. That's tested on Linux alone.
 - Which words are names, and which article each takes. Generated pages are checked against the rules
   above.
 - Reading the page and the commands, guessing parts of speech, and the patterns themselves.
