@@ -3,13 +3,9 @@ import unicode
 import ./marks { Mark, words_marked }
 import ./names { Names }
 import ./page { Page }
-import ./screen { Printed, last_reply, listed_poems, printed_poem }
+import ./screen { Printed, finds, last_reply, listed_poems, printed_poem }
 import ./tagger
 import ./view
-
-fn finds(prose: Str, name: Str) -> Bool {
-  last_reply(prose, ["keep {name}"]) != ["I can't find \"{name}\" on the page."]
-}
 
 test "a word that's hyphenated across two lines is one word" {
   prose = "We remem-\nber the sea."

@@ -2,7 +2,9 @@
 // A second game gets the same commands but for break, stanza and join.
 import ./marks { Mark }
 import ./page { Page }
-import ./screen { Listed, listed_poems, printed_draft, printed_poem, printed_words, shown_marks }
+import ./screen {
+  Listed, listed_names, listed_poems, printed_draft, printed_poem, printed_words, shown_marks,
+}
 import ./session { Session }
 
 // No word is repeated, so a printed word says where it came from.
@@ -172,7 +174,7 @@ fn expect_take_to_match_choose(session: Session) {
 
 fn expect_swaps_to_be_listed(session: Session, word: Text, reach: [Text]) {
   var looker = copy session
-  listed = looker.answer("swap {word}")[1..].map(row => printed_words(row)[0])
+  listed = listed_names(looker.answer("swap {word}"))
   expect listed == reach.filter(other => {
     var swapper = copy session
     swapper.answer("swap {word} {other}").has("The draft fits the sentence patterns.")

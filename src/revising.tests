@@ -1,6 +1,8 @@
 // Revises drafts by the commands, and reads the replies as a writer would.
 import ./page { Page }
-import ./screen { last_reply, listed_poems, printed_draft, printed_poem, printed_words }
+import ./screen {
+  last_reply, listed_names, listed_poems, printed_draft, printed_poem, printed_words,
+}
 import ./session { Session }
 
 const prose = "The old sea holds a boat, an island, the stones,\nand we remember the darkness."
@@ -185,8 +187,6 @@ test "swap lists what could replace a word, shows which are struck, and isn't a 
   expect reply_to([keep_sentence, "swap darkness", "swap the#2", "swap holds", "undo"])
     == reply_to(["page"])
 }
-
-fn listed_names(reply: [Text]) -> List<Text> { reply[1..].map(row => printed_words(row)[0]) }
 
 test "swap lists what would mend a draft that doesn't fit" {
   expect listed_names(reply_to([keep_misfit, "swap a"])) == ["the#2", "the#3"]

@@ -1,14 +1,20 @@
-// Reads a reply back from its printed lines alone, as a writer would.
+// Helpers that play a game, and read its replies from the printed lines alone, as a writer would.
+import ./folding { Width }
 import ./marks { Mark }
 import ./page { Page }
 import ./session { Session }
 
-// The reply to the last of these lines, in a new game.
-pub fn last_reply(prose: Str, lines: [Str]) -> List<Text> {
-  page = Page.new(prose)
-  var session = Session.new(page), reply = List<Text>()
+// The reply to the last of these lines in a new game, or its greeting if there are none.
+pub fn last_reply(prose: Str, lines: [Str], width: Width? = none) -> List<Text> {
+  page = Page.new(prose, width)
+  var session = Session.new(page), reply = session.greeting()
   for line in lines { reply = session.answer(line) }
   reply
+}
+
+// Whether the writer can name a word of this prose in this way.
+pub fn finds(prose: Str, name: Str, width: Width? = none) -> Bool {
+  last_reply(prose, ["keep {name}"], width) != ["I can't find \"{name}\" on the page."]
 }
 
 // The marks in a reply to `page`, for a page of up to nine lines.
@@ -65,6 +71,9 @@ fn on_one_line(printed: [Text]) -> Text {
 pub fn advised_commands(reply: [Text]) -> List<Text> {
   reply.filter_map(line => line.cut_text(", try: ").1.map(command => Text(command)))
 }
+
+// The names that `swap WORD` lists, or that a question about a repeated word does.
+pub fn listed_names(reply: [Text]) -> List<Text> { reply[1..].map(row => printed_words(row)[0]) }
 
 pub fn printed_words(text: Str) -> List<Text> {
   text.words().map(word => Text(word.trim_chars(ascii_set(",./")))).filter(word => word != "")

@@ -1,5 +1,6 @@
 import ./screen {
   advised_commands, has_new_poem, last_reply, listed_poems, printed_poem, printed_words,
+  shown_marks,
 }
 
 const prose = "The cold sea, far off,\nremembers the moon."
@@ -284,16 +285,16 @@ test "whatever is typed, what's printed obeys the page that's printed with it" (
 }
 
 fn expect_offers_to_suit_page(reply: [Text], originals: [Text]) {
-  shown = reply[..3].flat_map(line => printed_words(line["1 | ".size..]))
-  offers = reply.filter(line => line.starts_with("  "))
+  marks = shown_marks(reply)
+  offers = listed_poems(reply)
   expect not offers.is_empty()
     or reply.any(line => line.contains("in the way") or line.contains("can't make"))
   for offer in offers {
-    poem = printed_words(offer)[3..].list()  // The number, the mood and the spacing come first.
+    poem = printed_words(offer.poem)
     expect poem == originals.filter(word => poem.has(word))
     for at, word in originals {
-      if shown[at].starts_with("[") { expect poem.has(word) }
-      if shown[at].starts_with("·") { expect not poem.has(word) }
+      if marks[at] == :kept { expect poem.has(word) }
+      if marks[at] == :struck { expect not poem.has(word) }
     }
   }
 }
