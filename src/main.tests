@@ -1,5 +1,6 @@
 // These tests run the real main on a simulated machine.
 import server/scenarios { CommandResult, becomes_true, run_command, start_command, write_file }
+import ./samples { harbour }
 
 fn with_tool(scene: fn()) {
   scenarios.run(main, autostart: false, files: [("page", "The sea\n.\nsleeps.\n")], scene)
@@ -83,7 +84,6 @@ test "quit and the end of the input both leave without a poem" with scenarios {
 }
 
 const one_line = "The old sea holds a boat, an island, the stones, and we remember the darkness."
-const harbour: Str = embed "../pages/harbour.txt"
 
 // All that's printed in a game, which is the same for a file and for a paste.
 fn play(options: Str, prose: Str, moves: Str = "") -> Text {

@@ -1,4 +1,5 @@
 import ./page { Page }
+import ./samples { SampleWord, marks_of, small_page }
 import ./suggestions { Reading }
 
 fn obstacle(prose: Str, marks: [Mark]) -> Obstacle {
@@ -28,28 +29,11 @@ test "a struck word isn't asked back just because a long poem reads better with 
   expect obstacle(prose, marks).rescuers == [rain]
 }
 
-type Sample =
-  | the
-  | a
-  | old
-  | sea
-  | rain
-  | dreams
-  | we
-  | her
-  | holds
-  | fell
-  | was
-  | under
-  | of
-  | most
-  | very
-
-type Small = List<(Sample, Mark)> where it.size <= 10
+type Small = List<(SampleWord, Mark)> where it.size <= 10
 
 test "whenever nothing is offered, following the partner's advice brings an offer" (small: Small) {
-  reading = Reading.new(Page.new(small.map(((sample, _)) => sample.name).join(" ")))
-  marks = small.map(((_, mark)) => mark)
+  reading = Reading.new(small_page(small))
+  marks = marks_of(small)
   if not reading.suggest(marks, 0).is_empty() { return }
 
   found = find(reading.words, marks)

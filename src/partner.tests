@@ -1,6 +1,5 @@
 import ./page { Page }
-
-const harbour: Str = embed "../pages/harbour.txt"
+import ./samples { SampleWord, harbour, marks_of, small_page }
 
 test "the partner follows its plan, and the poems on offer survive a strike" {
   reading = Reading.new(Page.new(harbour))
@@ -46,31 +45,14 @@ test "the longest stretch is struck first, and words that are already struck don
   expect some_stretches(words_marked(marks, :open), marks, :steady) == [6, 7, 8, 9, 11, 12, 13, 14]
 }
 
-type Sample =
-  | the
-  | a
-  | old
-  | sea
-  | rain
-  | dreams
-  | we
-  | her
-  | holds
-  | fell
-  | was
-  | under
-  | of
-  | most
-  | very
-
-type Small = List<(Sample, Mark)> where it.size <= 16
+type Small = List<(SampleWord, Mark)> where it.size <= 16
 
 test "each turn decides only open words, at least one, and leaves a poem" (
   small: Small,
   plans: List<Plan>,
 ) {
-  reading = Reading.new(Page.new(small.map(((sample, _)) => sample.name).join(" ")))
-  var board = Board.new(reading, small.map(((_, mark)) => mark))
+  reading = Reading.new(small_page(small))
+  var board = Board.new(reading, marks_of(small))
   for plan in plans {
     before = board
     _ = take_turn(edit board, reading, plan)

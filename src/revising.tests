@@ -1,5 +1,6 @@
 // Revises drafts by the commands, and reads the replies as a writer would.
 import ./page { Page }
+import ./samples { harbour }
 import ./screen {
   last_reply, listed_names, listed_poems, printed_draft, printed_poem, printed_words,
 }
@@ -130,8 +131,6 @@ test "a setting takes effect when a word comes before it, and holds when the gam
   expect session.is_over and poem.alone == "We // remember the sea"
   expect poem.emptied == ["We remem-", "ber the sea"]
 }
-
-const harbour: Str = embed "../pages/harbour.txt"
 
 test "take and then done print what choose would, and undo takes it back" {
   page = Page.new(harbour)

@@ -1,4 +1,5 @@
 import ./page { Page }
+import ./samples { SampleWord, marks_of, small_page }
 import ./tagger
 import ./taste { Spacing }
 
@@ -35,26 +36,7 @@ fn is_poem(words: [Tagged], state: State = :start) -> Bool {
   )
 }
 
-type Sample =
-  | the
-  | a
-  | an
-  | old
-  | sea
-  | rain
-  | dreams
-  | we
-  | her
-  | holds
-  | fell
-  | was
-  | under
-  | of
-  | but
-  | most
-  | very
-
-type Small = List<(Sample, Mark)> where it.size <= 9
+type Small = List<(SampleWord, Mark)> where it.size <= 9
 type Cost = Int where -40 <= it <= 40
 
 test "it reaches as many kept words as the best of all the page's subsets" (
@@ -62,8 +44,8 @@ test "it reaches as many kept words as the best of all the page's subsets" (
   costs: [Cost; 9],
   spacing: Spacing,
 ) {
-  words = tagger.tag(Page.new(small.map(((sample, _)) => sample.name).join(" ")))
-  marks = small.map(((_, mark)) => mark)
+  words = tagger.tag(small_page(small))
+  marks = marks_of(small)
   positions = List.filled_by(words.size, index => index)
 
   var most_kept: Int? = none

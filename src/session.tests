@@ -1,3 +1,4 @@
+import ./samples { bank, harbour }
 import ./screen {
   advised_commands, has_new_poem, last_reply, listed_poems, printed_poem, printed_words,
   shown_marks,
@@ -143,10 +144,6 @@ test "the partner says when there's no sentence left" {
   expect reply_to(["strike @1-2"])
     .contains("I can't make any sentence from the words that are left.")
 }
-
-const harbour: Str = embed "../pages/harbour.txt"
-
-const bank: Str = embed "../pages/bank.txt"
 
 test "no two poems in a list have the same mood and spacing" {
   page = Page.new(bank)

@@ -1,7 +1,5 @@
+import ./samples { bank, harbour }
 import ./view
-
-const harbour: Str = embed "../pages/harbour.txt"
-const bank: Str = embed "../pages/bank.txt"
 
 fn offered(prose: Str, marks: [Mark]) -> List<Text> {
   page = Page.new(prose)
