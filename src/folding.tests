@@ -1,3 +1,7 @@
+// Where lines are folded: examples first, and then generated pages against a plain model.
+import ./page { Page }
+import ./samples { Count, Narrow, awkward_prose }
+
 fn folded(line: Str, width: Width) -> List<Text> { fold(line, width).map(row => row.text) }
 
 test "a line ends at the last space that has at most the width before it" {
@@ -50,4 +54,88 @@ test "in a character that's cut, marks that take no room stay with a part that d
 
   soft = "\u{ad}".repeat(10)
   expect folded("{soft}\u{200d}{"🏽".repeat(7)}", 10) == [soft, "\u{200d}{"🏽".repeat(5)}", "🏽🏽"]
+}
+
+// The widths are written out here, so that the model shares nothing with the code.
+table Sample | text: Str                | width: Int {
+  space      | " "                      | 1
+  tab        | "\t"                     | 0
+  letter     | "a"                      | 1
+  hyphen     | "-"                      | 1
+  unbroken   | "\u{a0}"                 | 1
+  divider    | "\u{200b}"               | 0
+  accented   | "e\u{301}"               | 1
+  wide       | "海"                     | 2
+  family     | "👩\u{200d}👩\u{200d}👧" | 2
+}
+
+fn width_of(line: [Sample]) -> Int { line.sum(sample => sample.width) }
+
+fn without_last_spaces(line: [Sample]) -> [Sample] {
+  var end = line.size
+  while end > 0 and line[end - 1] == :space { end -= 1 }
+  line[..end]
+}
+
+fn folded_by_hand(line: [Sample], width: Int) -> List<List<Sample>> {
+  var folded = List<List<Sample>>(), rest = line
+  while width_of(without_last_spaces(rest)) > width {
+    var at = 0, last_space: Int? = none
+    while width_of(rest[..at]) <= width {
+      if rest[at] == :space and rest[..at].any(sample => sample != :space) { last_space = at }
+      at += 1
+    }
+
+    end = last_space else (at - 1)
+    folded.push(without_last_spaces(rest[..end]))
+    rest = rest[end..]
+    while rest[0] == :space { rest = rest[1..] }
+  }
+
+  folded.push(rest)
+  folded
+}
+
+test "a page is folded as a plain model folds it" (
+  lines: List<List<(Sample, Count)>>,
+  width: Narrow,
+) {
+  var prose = "", expected = List<List<Sample>>()
+  for runs in lines {
+    var line = List<Sample>()
+    for (sample, count) in runs {
+      prose.add(sample.text.repeat(count))
+      if sample == :tab {
+        line.grow_by(8 * count - width_of(line) % 8, :space)
+      } else {
+        line.grow_by(count, sample)
+      }
+    }
+
+    prose.add("\n")
+    expected.append(folded_by_hand(line, width))
+  }
+
+  expect Page.new(prose, width).lines
+    == expected.map(line => line.map(sample => sample.text).join(""))
+}
+
+test "awkward characters never make a line too wide, and none is lost or added" (
+  runs: List<(u8, Count)>,
+  width: Narrow,
+) {
+  prose = awkward_prose(runs)
+  folded = Page.new(prose, width).lines
+  for line in folded { expect unicode.display_width(line.trim_end()) <= width }
+  expect folded.join("").replace(" ", "") == Page.new(prose).lines.join("").replace(" ", "")
+}
+
+test "folded lines are left alone when they're given again" (
+  runs: List<(u8, Count)>,
+  width: Narrow,
+) {
+  page = Page.new(awkward_prose(runs), width)
+  by_hand = page.lines.map(line => "{line}\n").join("")
+  expect Page.new(by_hand).lines == page.lines
+  expect Page.new(by_hand, width) == Page.new(by_hand)
 }
