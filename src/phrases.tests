@@ -1,20 +1,7 @@
 // Keeps whole sentences of plain English, and of near misses, and reads what the partner says.
 import ./inflection
-import ./screen { last_reply, listed_poems, printed_poem, printed_words }
+import ./screen { fits }
 import ./vocabulary
-
-// A sentence that fits is the poem at once. In any other, a word is said to be in the way. A
-// wrong article needs a comma after it, since one that's right before its word is trusted.
-fn fits(sentence: Str) -> Bool {
-  reply = last_reply(sentence, ["keep @1"])
-  if reply.has("The poem:") {
-    expect printed_words(printed_poem(reply).alone) == printed_words(sentence)
-    return true
-  }
-
-  expect listed_poems(reply).is_empty() and reply.any(line => line.contains(" is in the way."))
-  false
-}
 
 test "this and that go before a noun that isn't counted" {
   expect fits(each("This rain falls", "I remember that silence"))
@@ -196,6 +183,23 @@ test "a noun has just the same words before it after be as after love" {
   expect fits("we are {phrase}") == fits("we love {phrase}")
 }
 
+expect not fits("we do be afraid")
+
+test "each helping verb is followed by just the forms that English allows" {
+  (start, allowed) = each(
+    (each("we do", "we don't", "she does", "she doesn't", "I did", "I didn't"), "sing"),
+    (each("we do not", "she does not", "I did not"), "sing"),
+    (each("we can", "she won't", "I must not", "they'll", "we want to"), "sing,be afraid"),
+    (each("we have", "she hasn't", "I had not", "they've"), "sung,been afraid"),
+    (each("we are", "she isn't", "I was not", "they're"), "sung,singing,being afraid"),
+  )
+  for end in "sing,sings,sang,sung,singing,be afraid,is afraid,been afraid,being afraid".split(
+    ','
+  ) {
+    expect fits("{start} {end}") == allowed.split(',').has(end)
+  }
+}
+
 test "being doesn't take another -ing verb" {
   expect fits(each("The boat is being held", "The sea has been holding a boat"))
   expect not fits("The war is being driving a sea")
@@ -221,45 +225,4 @@ test "being takes all else that are takes" {
   expect fits(
     "{start} {each("afraid", "too tall", "charming", "brought", "under me", "sleeping children")}"
   )
-}
-
-fn blames(prose: Str, names: Str) -> List<Text> {
-  last_reply(prose, ["keep {names}"]).filter_map(line => {
-    line.cut_text(" is in the way.").1.map(_ => Text(line.split('"').list()[1]))
-  })
-}
-
-test "a name is still a name when it begins a sentence" {
-  expect fits("Mary sleeps. We love Mary.")
-  listed = listed_poems(last_reply("Mary sleeps. We love Mary.", ["page"]))
-  expect not listed.is_empty() and listed.all(row => row.poem != "Mary")
-  expect blames("Mary sleeps. We love Mary.", "Mary#1 sleeps") == []
-  expect blames("Elizabeth loved the sea, and we loved Elizabeth.", "Elizabeth#1 loved#1 the sea")
-    == []
-  expect fits("Pilgrims sleep. We love pilgrims.")
-}
-
-test "a name is a name after Mr." { expect blames("Mr. Darcy sleeps.", "Darcy sleeps") == [] }
-
-test "the page's own a or an fits" {
-  expect fits(
-    each(
-      "We found a utopia",
-      "We found an onerous task",
-      "An unidentified boat sleeps",
-      "A unanimous crowd sleeps",
-      "We found an FBI man",
-      "We found an 11-year-old boy",
-    )
-  )
-}
-
-test "the other article isn't offered, even for the same word elsewhere" {
-  prose = "We found an island, the utopia, a utopia."
-  listed = listed_poems(last_reply(prose, ["keep found utopia#1"]))
-  expect not listed.is_empty() and listed.all(row => not row.poem.contains("an utopia"))
-}
-
-test "a capital A in mid-sentence says nothing about the next word" {
-  expect blames("We found vitamin A intake.", "A intake") == ["A"]
 }

@@ -17,6 +17,26 @@ pub fn finds(prose: Str, name: Str, width: Width? = none) -> Bool {
   last_reply(prose, ["keep {name}"], width) != ["I can't find \"{name}\" on the page."]
 }
 
+// A sentence that fits is the poem at once. In any other, a word is said to be in the way. A
+// wrong article needs a comma after it, since one that's right before its word is trusted.
+pub fn fits(sentence: Str) -> Bool {
+  reply = last_reply(sentence, ["keep @1"])
+  if reply.has("The poem:") {
+    expect printed_words(printed_poem(reply).alone) == printed_words(sentence)
+    return true
+  }
+
+  expect listed_poems(reply).is_empty() and reply.any(line => line.contains(" is in the way."))
+  false
+}
+
+// The names of the words that are said to be in the way, once these are kept.
+pub fn blames(prose: Str, names: Str) -> List<Text> {
+  last_reply(prose, ["keep {names}"]).filter_map(line => {
+    line.cut_text(" is in the way.").1.map(_ => Text(line.split('"').list()[1]))
+  })
+}
+
 // The marks in a reply to `page`, for a page of up to nine lines.
 pub fn shown_marks(reply: [Text]) -> List<Mark> {
   rows = reply.split_where(line => line.is_empty())[0]

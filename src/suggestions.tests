@@ -159,27 +159,6 @@ expect spacing_of([0, 20, 40]) == :scattered
 expect spacing_of([0, 3, 7]) == :close and spacing_of([0, 4, 8]) == :loose
 expect spacing_of([0, 6, 13]) == :loose and spacing_of([0, 7, 14]) == :scattered
 
-fn fits_whole(sentence: Str) -> Bool {
-  not offered(sentence, sentence.words().map(_ => Mark.kept)).is_empty()
-}
-
-expect not fits_whole("we do be afraid")
-
-test "each helping verb is followed by just the forms that English allows" {
-  (start, allowed) = each(
-    (each("we do", "we don't", "she does", "she doesn't", "I did", "I didn't"), "sing"),
-    (each("we do not", "she does not", "I did not"), "sing"),
-    (each("we can", "she won't", "I must not", "they'll", "we want to"), "sing,be afraid"),
-    (each("we have", "she hasn't", "I had not", "they've"), "sung,been afraid"),
-    (each("we are", "she isn't", "I was not", "they're"), "sung,singing,being afraid"),
-  )
-  for end in "sing,sings,sang,sung,singing,be afraid,is afraid,been afraid,being afraid".split(
-    ','
-  ) {
-    expect fits_whole("{start} {end}") == allowed.split(',').has(end)
-  }
-}
-
 // Every sentence of this has "very", "so", "too" or an adverb after an object.
 const ornate = """
   The sea was too rough for a very small boat, and the wind seemed so bitter that we closed the
