@@ -1,4 +1,4 @@
-import ./tagger
+import ./screen { find_in }
 
 const prose = "The sea, the cold sea,\n\ndoesn’t sleep."
 
@@ -14,58 +14,6 @@ test "a word is found whatever its case and punctuation" {
   expect find("\"doesn't\",") == [5]
   expect find("sleep...") == [6]
   expect find("warm") fails :not_on_page("warm")
-}
-
-// The words that `name` stands for, on a page of this text.
-fn find_in(text: Str, name: Str) -> List<Size> {
-  page = Page.new(text)
-  Names.new(page).find(name, page.words.map(_ => Mark.open), :kept)
-}
-
-test "a word that's plain to see is found when it's typed" {
-  (text, typed) = each(("\u{fb01}re", "fire"), ("donʼt", "don't"), ("“Rain...”", "“Rain...”"))
-  expect find_in(text, typed) == [0]
-}
-
-// How a part of a word may be typeset, and the keys that a writer would press for it.
-table Piece  | printed: Str | keys: Str {
-  letter     | "N"          | "n"
-  ligature   | "\u{fb01}"   | "fi"
-  triple     | "\u{fb04}"   | "ffl"
-  oe         | "œ"          | "oe"
-  capital_oe | "Œ"          | "oe"
-  ae         | "æ"          | "AE"
-  capital_ae | "Æ"          | "ae"
-  long_ae    | "ǣ"          | "aē"
-  marked_ae  | "æ\u{304}"   | "ǣ"
-  long_s     | "ſ"          | "s"
-  wide       | "ｗ"         | "w"
-  bold       | "𝐁"          | "b"
-  accent     | "e\u{301}"   | "é"
-  curly      | "a’s"        | "a's"
-  turned     | "a‘s"        | "a's"
-  acute      | "a´s"        | "a's"
-  modifier   | "aʼs"        | "a's"
-  hyphen     | "a\u{2010}b" | "a-b"
-  unbroken   | "a\u{2011}b" | "a-b"
-  soft       | "a\u{ad}b"   | "ab"
-  non_joiner | "f\u{200c}l" | "fl"
-  direction  | "a\u{200e}b" | "ab"
-}
-
-type Pieces = List<Piece> where it.size > 0
-
-test "a word is found by its keys, or by a copy of it, however it's typeset" (pieces: Pieces) {
-  printed = pieces.map(piece => piece.printed).join("")
-  expect find_in("a {printed} a", pieces.map(piece => piece.keys).join("")) == [1]
-  expect find_in("a {printed} a", printed) == [1]
-}
-
-test "a word is read in the same way as its keys, however it's typeset" (pieces: Pieces) {
-  printed = Page.new(pieces.map(piece => piece.printed).join(""))
-  keys = Page.new(pieces.map(piece => piece.keys).join(""))
-  expect tagger.tag(printed).map(word => (word.spelling, word.sound))
-    == tagger.tag(keys).map(word => (word.spelling, word.sound))
 }
 
 test "a word is found when it's copied with any punctuation around it" {

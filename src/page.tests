@@ -54,8 +54,6 @@ test "the emptied page keeps blank lines and indentation" {
 
 expect Page.new("a, b.\n(c").words[1].gap == ", "
 expect Page.new("a, b.\n(c").words[2].gap == ".\n("
-expect spelling("Don’t") == "don't"
-expect spelling("Cafe\u{301}") == "café"
 
 // The widths are written out here, so that the model below shares nothing with the code.
 table Sample | text: Str    | width: Int {

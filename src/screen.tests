@@ -1,6 +1,7 @@
 // Helpers that play a game, and read its replies from the printed lines alone, as a writer would.
 import ./folding { Width }
 import ./marks { Mark }
+import ./names { Names }
 import ./page { Page }
 import ./session { Session }
 
@@ -15,6 +16,12 @@ pub fn last_reply(prose: Str, lines: [Str], width: Width? = none) -> List<Text> 
 // Whether the writer can name a word of this prose in this way.
 pub fn finds(prose: Str, name: Str, width: Width? = none) -> Bool {
   last_reply(prose, ["keep {name}"], width) != ["I can't find \"{name}\" on the page."]
+}
+
+// The words that `name` stands for, on a page of this text.
+pub fn find_in(text: Str, name: Str) -> List<Size> {
+  page = Page.new(text)
+  Names.new(page).find(name, page.words.map(_ => Mark.open), :kept)
 }
 
 // A sentence that fits is the poem at once. In any other, a word is said to be in the way. A

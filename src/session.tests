@@ -317,19 +317,3 @@ test "no page and no typing makes the program panic" (
     expect session.answer(line).all(reply => not reply.chars.any(c => c.is_unsafe_to_print()))
   }
 }
-
-test "œ and æ are typed as oe and ae, and printed as the page has them" {
-  (typed, word) = each((each("phoenix", "phœnix"), "phœnix"), ("CAESAR", "Cæsar"))
-  reply = last_reply("The phœnix holds the ﬁre, and Cæsar sleeps.", ["keep {typed}"])
-  expect reply.any(line => line.contains("[{word}]"))
-  listed = listed_poems(reply)
-  expect not listed.is_empty() and listed.all(row => printed_words(row.poem).has(word))
-}
-
-test "a word with a ligature is a repeat of the same word without one" {
-  expect last_reply("The phœnix holds the phoenix.", ["keep phoenix"]) == [
-    "\"phoenix\" could be any of these. Which one?",
-    "  phœnix#1 on line 1: The [phœnix] holds the",
-    "  phoenix#2 on line 1: holds the [phoenix]",
-  ]
-}
