@@ -96,6 +96,37 @@ fn play(options: Str, prose: Str, moves: Str = "") -> Text {
   game.stdout
 }
 
+test "a game that ends by itself has the suggestion's lines, and can't be undone" with scenarios {
+  with_tool(() => {
+    expect play("", "We\nsleep. Rain\nfalls.\n", "keep @1-3\nundo\n") == """
+
+      1 | We
+      2 | sleep. Rain
+      3 | falls.
+
+      I can see:
+        1. still, close         We sleep // Rain falls
+
+      Begin with a few words that you like: keep WORD... (or type help).
+
+
+      The poem:
+
+          We sleep
+
+          Rain falls
+
+      -----------
+      We
+      sleep  Rain
+      falls
+      -----------
+
+
+      """
+  })
+}
+
 // Whether these lines, numbered from 1, are the whole page that the game begins with.
 fn opens_with(game: Str, lines: [Str]) -> Bool {
   numbered = List.filled_by(lines.size, at => Text("{at + 1} | {lines[at]}".trim_end()))
@@ -216,6 +247,13 @@ test "a width that isn't a whole number from 10 up is refused before any prose" 
     )
     expect run_command("{each("page", "missing", "")} --width {width}", input: one_line)
       == CommandResult { exit_code: 2, stderr: "comb: {message} (see --help)\n" }
+  })
+}
+
+test "a width that's too large for a 64-bit integer is refused as out of range" with scenarios {
+  with_tool(() => {
+    refused = run_command("--width 9223372036854775808 page")
+    expect refused.exit_code == 2 and refused.stdout == "" and refused.stderr.contains("range")
   })
 }
 

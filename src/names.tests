@@ -1,4 +1,4 @@
-import ./screen { find_in }
+import ./screen { find_in, last_reply }
 
 const prose = "The sea, the cold sea,\n\ndoesn’t sleep."
 
@@ -47,6 +47,16 @@ test "stretches and lines" {
   expect find("@1-2") == [0, 1, 2, 3, 4]
   expect find("sleep..cold") fails :backwards(_)
   expect find(each("@0", "@4", "@3-1", "@", "@1-")) fails :no_such_lines(_)
+}
+
+test "a name that begins with @ means lines, even if the page has a word after an @" {
+  expect last_reply("@Rain falls.", ["keep @Rain"]) == ["\"@Rain\" isn't within lines 1 to 1."]
+  expect find_in("@Rain falls.", "Rain") == [0]
+}
+
+test "a stretch that runs backwards is refused as such" {
+  expect last_reply("@Rain falls.", ["keep falls..Rain"])
+    == ["\"falls..Rain\" runs backwards. Name the earlier word first."]
 }
 
 test "a broad stroke goes around kept words" {

@@ -1,6 +1,6 @@
 // Which words are read as names, such as "Mary".
 import ./page { Page }
-import ./screen { blames, fits, last_reply, listed_poems }
+import ./screen { Printed, blames, fits, last_reply, listed_poems, printed_poem }
 import ./tagger
 
 test "a name is still a name when it begins a sentence" {
@@ -14,6 +14,19 @@ test "a name is still a name when it begins a sentence" {
 }
 
 test "a name is a name after Mr." { expect blames("Mr. Darcy sleeps.", "Darcy sleeps") == [] }
+
+test "a title isn't part of the name after it" {
+  prose = "We love Mr. Darcy."
+  expect listed_poems(last_reply(prose, [])).map(row => row.poem) == ["We love Mr"]
+  expect last_reply(prose, ["keep @1"]) == [
+    "1 | [We] [love] [Mr]. [Darcy].",
+    "",
+    "\"Mr\" is in the way. I read it as a noun, and no sentence has room for it there.",
+    "To go on, try: free Mr",
+  ]
+  expect printed_poem(last_reply(prose, ["keep @1", "strike Mr"]))
+    == Printed { alone: "We love Darcy", emptied: ["We love     Darcy"] }
+}
 
 // `could_be_name` is whether it has a capital and small letters, and is no common word.
 table Spelled | text: Str  | has_capital: Bool | could_be_name: Bool {

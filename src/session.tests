@@ -49,6 +49,32 @@ test "a line that can't be acted on gets a hint" {
   expect reply_to(["\u{1b}x"]) == "I don't know the command \"\u{fffd}x\". Type help for the list."
 }
 
+test "help lists every command, and says how to name words" {
+  expect reply_to(["help"]) == """
+      keep WORD...       keep words for the poem
+      strike WORD...     strike words out
+      free WORD...       make kept or struck words undecided again, without using a turn
+      pass               let me take a turn
+      undo               take back your last move, and my reply
+      more               ask for other poems
+      show N             see poem N on the emptied page
+      choose N           finish with poem N
+      take N             keep the words and lines of poem N as your draft, and go on
+      draft              see the kept words as a poem, and whether they fit my patterns
+      break WORD...      begin a line at each of these kept words
+      stanza WORD...     begin a stanza at each of these kept words
+      join WORD...       run each of these kept words on from the word before it
+      swap WORD [OTHER]  list what could replace a kept word, or replace it with OTHER
+      page               see the page as it stands
+      text               see the page as it was
+      done               finish with just the kept words
+      help               see this list
+      quit               leave without a poem
+    A WORD is spelled as on the page, and sea#2 is the second "sea".
+    It can also be a stretch, as in cold..rain, or whole lines, as in @3 or @3-5.
+    """
+}
+
 test "an offer can be seen in place, and chosen" {
   poem = """
 
@@ -73,6 +99,13 @@ test "undo goes back one move at a time" {
   expect reply_to(["keep sea", "strike sea", "undo"]) == reply_to(["keep sea", "page"])
   expect reply_to(["keep sea", "strike sea", "undo", "undo"]) == reply_to(["page"])
   expect reply_to(["keep sun", "undo"]) == "There's no move to take back."
+}
+
+test "more says when it has found no other poem, and isn't a move for undo" {
+  expect last_reply("@Rain falls.", ["more"])
+    == ["I haven't found any others.", "", "I can see:", "  1. still, close         Rain falls"]
+  expect last_reply("@Rain falls.", ["keep @Rain", "keep falls..Rain", "more", "undo"])
+    == ["There's no move to take back."]
 }
 
 test "the partner says which kept word is in the way, and what to do about it" {
