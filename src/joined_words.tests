@@ -135,7 +135,7 @@ test "a broken word is read as if it were whole, and shown as it was set" (words
   expect tagger.tag(page) == tagger.tag(Page.new(unbroken))
 
   marks = words.map(word => word.mark)
-  expect page.emptied(words_marked(marks, :kept)) == trimmed_lines(set.emptied)
+  expect view.emptied_page(page, words_marked(marks, :kept)) == trimmed_lines(set.emptied)
   expect view.marked_page(page, marks).map(line => Text(line.cut('|').1 else ""))
     == set.in_play.lines().map(line => Text(" {line}".trim_end()))
 

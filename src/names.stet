@@ -2,7 +2,8 @@
 import printf
 import unicode
 import ./marks { Mark }
-import ./page { Page, spelling }
+import ./page { Page }
+import ./spelling { spelling_of }
 
 const context_words = 2
 
@@ -28,7 +29,7 @@ pub fn Names.new(page: Page) -> Names {
 }
 
 // Initials are found with or without their last stop.
-fn lookup_key(text: Str) -> Text { spelling(text).trim_suffix(".") }
+fn lookup_key(text: Str) -> Text { spelling_of(text).trim_suffix(".") }
 
 // A name that means this word and no other.
 pub fn Names.of_word(self, index: Size) -> Text {

@@ -1,8 +1,8 @@
 // The writer's prose, and where each of its words stands.
 import unicode
+import ./cleaning
 import ./folding { Row, Width, fold }
-
-const tab_stop = 8
+import ./spelling { key_for, key_of }
 
 // As much of a word as stands on one line, with any hyphen that breaks it there. `line` counts from
 // 0. `start` is a byte offset in that line, and `column` is a screen column.
@@ -28,7 +28,7 @@ pub fn Page.new(prose: Str, width: Width? = none) -> Page {
 }
 
 fn as_given(prose: Str) -> Page {
-  lines = with_line_feeds(prose).lines().map(line => printable(without_unseen(line)))
+  lines = cleaning.clean_lines(prose)
   var words = List<Word>()
   for number, line in lines {
     for piece in pieces_in(line, number) {
@@ -115,49 +115,7 @@ fn breaking_hyphen(lines: [Text], before: Piece, after: Piece) -> Text? {
 
 fn is_spacing(c: Char) -> Bool { c.is_space() or c == '\u{200b}' }
 
-fn key_of(mark: Str) -> Char? { mark.chars.first().map(key_for) }
-
 fn is_letter(letter: Str) -> Bool { letter.chars.first() is some(c) and unicode.is_letter(c) }
-
-// Turns each of Unicode's other line ends into a line feed.
-fn with_line_feeds(prose: Str) -> Text {
-  var plain: Text = prose
-  for line_end in ["\r\n", "\r", "\u{b}", "\u{c}", "\u{85}", "\u{2028}", "\u{2029}"] {
-    plain = plain.replace(line_end, "\n")
-  }
-
-  plain
-}
-
-// Leaves out marks that take no room and belong to no letter, such as those for direction, so that
-// they neither cut a word nor move one. A zero-width space stays, since it's there to divide words.
-fn without_unseen(line: Str) -> Text {
-  unicode.graphemes(line).filter(letter => letter == "\u{200b}" or not is_unseen(letter)).join("")
-}
-
-fn is_unseen(letter: Str) -> Bool {
-  letter.chars.all(c => unicode.is_default_ignorable(c) and unicode.char_width(c) == 0)
-}
-
-// Turns tabs and control characters into spaces, so that every character has a known width, and
-// pasted text can't send commands to the terminal.
-fn printable(line: Str) -> Text {
-  var shown = "", column = 0
-  for letter in unicode.graphemes(line) {
-    piece: Text = if letter == "\t" {
-      " ".repeat(tab_stop - column % tab_stop)
-    } else if letter.chars.any(c => c.is_unsafe_to_print()) {
-      " "
-    } else {
-      letter
-    }
-
-    shown.add(piece)
-    column += unicode.display_width(piece)
-  }
-
-  shown
-}
 
 // A few rare letters attach to whatever follows. With a space, "." or "#" attached, one isn't
 // part of a word, since the writer would have no way to type that word's name.
@@ -224,38 +182,4 @@ fn pieces_in(line: Str, number: Size) -> List<Piece> {
   }
 
   pieces
-}
-
-// The page with nothing left on it but the chosen words, which are given in the page's order.
-pub fn Page.emptied(self, chosen: [Size]) -> List<Text> {
-  var lines = @lines.map(_ => Text()), widths = @lines.map(_ => 0)
-  for index in chosen {
-    for piece in @words[index].pieces {
-      lines[piece.line].add(" ".repeat(piece.column - widths[piece.line]) + piece.text)
-      widths[piece.line] = piece.column + unicode.display_width(piece.text)
-    }
-  }
-
-  lines
-}
-
-// The form in which words are compared: "Don’t" is the same as "don't", and "ﬁre" as "fire".
-pub fn spelling(text: Str) -> Text {
-  var plain = ""
-  for c in text.chars {
-    if not unicode.is_default_ignorable(c) { plain.push_char(key_for(c)) }
-  }
-
-  // Unicode takes œ and æ for letters. They're replaced while any accents on them are apart.
-  apart = unicode.nfd(unicode.lower(unicode.nfkc(plain)))
-  unicode.nfc(apart.replace("œ", "oe").replace("æ", "ae"))
-}
-
-// The key that's pressed for a typeset apostrophe or hyphen.
-fn key_for(c: Char) -> Char {
-  match c {
-    '’' | '‘' | '´' | 'ʼ' => '\''
-    '\u{2010}' | '\u{2011}' => '-'
-    else => c
-  }
 }

@@ -1,10 +1,10 @@
 // However a word is typeset, it can be typed with plain keys, and is read as those keys would be.
-import ./page { Page, spelling }
+import ./page { Page }
 import ./screen { find_in, last_reply, listed_poems, printed_words }
 import ./tagger
 
-expect spelling("Don’t") == "don't"
-expect spelling("Cafe\u{301}") == "café"
+expect spelling_of("Don’t") == "don't"
+expect spelling_of("Cafe\u{301}") == "café"
 
 test "a word that's plain to see is found when it's typed" {
   (text, typed) = each(("\u{fb01}re", "fire"), ("donʼt", "don't"), ("“Rain...”", "“Rain...”"))

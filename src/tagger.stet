@@ -2,7 +2,8 @@
 import unicode
 import ./grammar { Part, Sound }
 import ./lexicon { Entry }
-import ./page { Page, spelling }
+import ./page { Page }
+import ./spelling { spelling_of }
 
 // A word is `doubtful` as a part of speech that it can be, but doesn't seem to be on this page.
 pub data Guess { part: Part, stem: Text, is_doubtful: Bool }
@@ -23,7 +24,7 @@ type Kind = thing | quality | action | other
 data Neighbors { before: Part?, after: Part? }
 
 pub fn tag(page: Page) -> List<Tagged> {
-  spellings = page.words.map(word => spelling(word.text))
+  spellings = page.words.map(word => spelling_of(word.text))
   names = capitalized_in_mid_sentence(page, spellings)
   options = List.filled_by(spellings.size, index => {
     entries_for(page.words[index].text, spellings[index], names)
@@ -56,7 +57,7 @@ const titles: List<Text> = ["mr", "mrs", "ms", "dr"]
 fn opens_sentence(page: Page, index: Size) -> Bool {
   if index == 0 { return true }
   (before, gap) = (page.words[index - 1].text, page.words[index].gap)
-  is_after_title = has_capital(before) and titles.has(spelling(before))
+  is_after_title = has_capital(before) and titles.has(spelling_of(before))
   marks = if is_after_title { gap.trim_prefix(".") } else { gap }
   marks.chars.any(c => c is '.' | '!' | '?' | '"' | '“')
     or before.ends_with(".")  // The last stop of initials can end a sentence.

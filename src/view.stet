@@ -30,11 +30,24 @@ pub fn marked_page(page: Page, marks: [Mark]) -> List<Text> {
   })
 }
 
+// The page with nothing left on it but the chosen words, which are given in the page's order.
+pub fn emptied_page(page: Page, chosen: [Size]) -> List<Text> {
+  var lines = page.lines.map(_ => Text()), widths = page.lines.map(_ => 0)
+  for index in chosen {
+    for piece in page.words[index].pieces {
+      lines[piece.line].add(" ".repeat(piece.column - widths[piece.line]) + piece.text)
+      widths[piece.line] = piece.column + unicode.display_width(piece.text)
+    }
+  }
+
+  lines
+}
+
 // A poem alone, and then where it stands on the emptied page. Rules show the page's two ends.
 pub fn alone_and_in_place(page: Page, lines: [List<Size>]) -> List<Text> {
   width = page.lines.map(line => unicode.display_width(line)).max() else 0
   rule = "-".repeat(min(width, longest_rule))
-  alone(page, lines) + [rule] + page.emptied(lines.flatten()) + [rule]
+  alone(page, lines) + [rule] + emptied_page(page, lines.flatten()) + [rule]
 }
 
 pub fn alone(page: Page, lines: [List<Size>]) -> List<Text> {

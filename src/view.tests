@@ -55,3 +55,54 @@ test "spaces at a line's end count toward the rules, though they're neither show
   expect last_reply(prose, ["choose 1"], 12)
     == ["The poem:", "", "    Rain falls", "", rule, "Rain falls", rule]
 }
+
+test "the emptied page keeps blank lines and indentation" {
+  expect emptied_page(Page.new("one two\n\n  three, four\nfive"), [1, 3])
+    == ["    two", "", "         four", ""]
+}
+
+// The widths are written out here, so that the model below shares nothing with the code.
+table Sample | text: Str    | width: Int {
+  plain      | "sea"        | 3
+  joined     | "o’er"       | 4
+  accented   | "ne\u{301}e" | 3
+  wide       | "海辺"       | 4
+}
+
+// Everything that Unicode says has to end a line.
+table LineEnd | text: Str {
+  lf          | "\n"
+  cr_lf       | "\r\n"
+  cr          | "\r"
+  line_tab    | "\u{b}"
+  form_feed   | "\u{c}"
+  next_line   | "\u{85}"
+  line        | "\u{2028}"
+  paragraph   | "\u{2029}"
+}
+
+type Gap = space | dash | emoji | tab | line_end(LineEnd)
+
+test "each chosen word stands where it stood, and nothing else is left" (
+  pieces: List<(Gap, Sample, Bool)>,
+) {
+  var prose = "", expected = "", column = 0, chosen = List<Size>()
+  for index, (gap, sample, is_chosen) in pieces {
+    (text, width) = match gap {
+      :space => (" ", 1)
+      :dash => ("—", 1)
+      :emoji => ("🌊", 2)
+      :tab => ("\t", 8 - column % 8)
+      :line_end(end) => (end.text, 0)
+    }
+
+    prose.add(text + sample.text)
+    expected.add(if gap is :line_end(_) { "\n" } else { " ".repeat(width) })
+    expected.add(if is_chosen { sample.text } else { " ".repeat(sample.width) })
+    column = (if gap is :line_end(_) { 0 } else { column + width }) + sample.width
+    if is_chosen { chosen.push(index) }
+  }
+
+  expect emptied_page(Page.new(prose), chosen)
+    == expected.lines().map(line => Text(line.trim_end()))
+}
