@@ -27,6 +27,16 @@ test "a capital A in mid-sentence says nothing about the next word" {
   expect blames("We found vitamin A intake.", "A intake") == ["A"]
 }
 
+test "initials name or describe a thing, and take a or an by the name of their first letter" {
+  // With a comma after it, the page's article says nothing about the next word.
+  (prose, fits) = each(
+    (each("The U.S. sleeps", "A U.S. army sleeps", "An F.B.I. man sleeps"), true),
+    (each("A, U.S. army sleeps", "An, F.B.I. man sleeps"), true),
+    (each("U.S. the war", "An, U.S. army sleeps", "A, F.B.I. man sleeps"), false),
+  )
+  expect last_reply(prose, ["keep @1"]).has("The poem:") == fits
+}
+
 // An article, or something like one, and what it says of a word right after it.
 table Article | text: Str    | sound: Sound? {
   a           | " with a"    | :consonant

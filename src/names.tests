@@ -22,6 +22,22 @@ test "a word is found when it's copied with any punctuation around it" {
   expect find_in("a {before}rain{after} a", "{before}rain{after}") == [1]
 }
 
+test "initials are found with or without their last stop, wherever a word can be named" {
+  page = Page.new("The U.S. and the u.s. met at 9 p.m.")
+  stop = each("", ".")
+  cases: List<(Text, List<Size>)> = [
+    (each("P.M{stop}", "(p.m{stop}),", "p.m{stop}..."), [8]),
+    ("U.S{stop}#2", [4]),
+    ("met..p.m{stop}", [5, 6, 7, 8]),
+    ("U.S{stop}#1..and", [1, 2]),
+    ("p.m{stop}..p.m{stop}", [8]),
+  ]
+
+  for (name, expected) in cases {
+    expect Names.new(page).find(name, page.words.map(_ => Mark.open), :kept) == expected
+  }
+}
+
 test "a repeated word needs its number" {
   expect find("sea") fails :ambiguous("sea", [1, 4])
   expect find("sea#2") == [4]

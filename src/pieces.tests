@@ -1,3 +1,5 @@
+import ./page { Page }
+import ./screen { finds, last_reply, listed_poems }
 import ./view { emptied_page }
 
 fn words_of(prose: Str) -> List<Text> { Page.new(prose).words.map(word => word.text) }
@@ -28,8 +30,60 @@ test "whatever stands inside a word keeps it whole, and divides nothing anywhere
 
 expect words_of("sea,sky.Rain:1,a,2") == ["sea", "sky", "Rain", "1", "a", "2"]
 
-expect Page.new("a, b.\n(c").words[1].gap == ", "
-expect Page.new("a, b.\n(c").words[2].gap == ".\n("
+test "initials are one word, which is printed with its stops" {
+  prose = "The U.S. army lost the war at 9 p.m. by the sea.Rain fell."
+  expect not finds(prose, "S") and not finds(prose, "m")
+  expect finds(prose, "sea") and finds(prose, "Rain")
+
+  reply = last_reply(prose, ["keep {each("U.S.", "u.s")}"])
+  expect reply.any(line => line.starts_with("1 | ") and line.contains(" [U.S.] "))
+  listed = listed_poems(reply)
+  expect not listed.is_empty() and listed.all(row => row.poem.words().has("U.S."))
+}
+
+// What can stand between full stops, with no space.
+table Stopped | text: Str    | is_single_letter: Bool {
+  capital     | "U"          | true
+  small       | "m"          | true
+  accented    | "E\u{301}"   | true
+  word        | "sea"        | false
+  short_word  | "Ph"         | false
+  contraction | "don’t"      | false
+  soft_word   | "ide\u{ad}a" | false
+}
+
+test "each run of single letters with their stops is a word, and no other stop joins anything" (
+  parts: List<Stopped>,
+  has_last_stop: Bool,
+) {
+  var prose = "", expected = List<Text>()
+  stopped = if has_last_stop { parts[..] } else { parts.first_items(max(parts.size - 1, 0)) }
+  for run in stopped.chunks_by(part => part.is_single_letter) {
+    printed = run.map(part => "{part.text}.").join("")
+    prose.add(printed)
+    if run.size >= 2 and run[0].is_single_letter {
+      expected.push(printed)
+    } else {
+      for part in run { expected.push(part.text) }
+    }
+  }
+
+  for part in parts[stopped.size..] {
+    prose.add(part.text)
+    expected.push(part.text)
+  }
+
+  expect words_of(prose) == expected
+}
+
+test "initials stay whole inside a longer word, and don't reach over a space" {
+  (prose, expected) = each(
+    ("anti-U.S. U.S.-led U.S.'s 9p.m.", "anti-U.S. U.S.-led U.S.'s 9p.m."),
+    ("('U.S.') U.S...a.m.--U.S.9", "U.S. U.S. a.m. U.S. 9"),
+    ("U. S. U.\nS. U..S.", "U S U S U S"),
+  )
+  expect words_of(prose).join(" ") == expected
+}
 
 // Characters that join, attach to or change the width of their neighbors.
 const awkward: List<Char> = [

@@ -1,9 +1,8 @@
-// Words that are printed in pieces, from the page that's read to the poem that's printed.
-import unicode
+// Words that are hyphenated across lines, from the page that's read to the poem that's printed.
 import ./marks { Mark, words_marked }
 import ./names { Names }
 import ./page { Page }
-import ./screen { Printed, finds, last_reply, listed_poems, printed_poem }
+import ./screen { Printed, finds, last_reply, printed_poem }
 import ./tagger
 import ./view
 
@@ -147,83 +146,5 @@ test "a broken word is read as if it were whole, and shown as it was set" (words
   expect named_lines.flatten() == first_lines
 }
 
-test "initials are one word, which is printed with its stops" {
-  prose = "The U.S. army lost the war at 9 p.m. by the sea.Rain fell."
-  expect not finds(prose, "S") and not finds(prose, "m")
-  expect finds(prose, "sea") and finds(prose, "Rain")
-
-  reply = last_reply(prose, ["keep {each("U.S.", "u.s")}"])
-  expect reply.any(line => line.starts_with("1 | ") and line.contains(" [U.S.] "))
-  listed = listed_poems(reply)
-  expect not listed.is_empty() and listed.all(row => row.poem.words().has("U.S."))
-}
-
-// What can stand between full stops, with no space.
-table Stopped | text: Str    | is_single_letter: Bool {
-  capital     | "U"          | true
-  small       | "m"          | true
-  accented    | "E\u{301}"   | true
-  word        | "sea"        | false
-  short_word  | "Ph"         | false
-  contraction | "don’t"      | false
-  soft_word   | "ide\u{ad}a" | false
-}
-
-test "each run of single letters with their stops is a word, and no other stop joins anything" (
-  parts: List<Stopped>,
-  has_last_stop: Bool,
-) {
-  var prose = "", expected = List<Text>()
-  stopped = if has_last_stop { parts[..] } else { parts.first_items(max(parts.size - 1, 0)) }
-  for run in stopped.chunks_by(part => part.is_single_letter) {
-    printed = run.map(part => "{part.text}.").join("")
-    prose.add(printed)
-    if run.size >= 2 and run[0].is_single_letter {
-      expected.push(printed)
-    } else {
-      for part in run { expected.push(part.text) }
-    }
-  }
-
-  for part in parts[stopped.size..] {
-    prose.add(part.text)
-    expected.push(part.text)
-  }
-
-  expect Page.new(prose).words.map(word => word.text) == expected
-}
-
-test "initials stay whole inside a longer word, and don't reach over a space" {
-  (prose, expected) = each(
-    ("anti-U.S. U.S.-led U.S.'s 9p.m.", "anti-U.S. U.S.-led U.S.'s 9p.m."),
-    ("('U.S.') U.S...a.m.--U.S.9", "U.S. U.S. a.m. U.S. 9"),
-    ("U. S. U.\nS. U..S.", "U S U S U S"),
-  )
-  expect Page.new(prose).words.map(word => word.text).join(" ") == expected
-}
-
-test "initials are found with or without their last stop, wherever a word can be named" {
-  page = Page.new("The U.S. and the u.s. met at 9 p.m.")
-  stop = each("", ".")
-  cases: List<(Text, List<Size>)> = [
-    (each("P.M{stop}", "(p.m{stop}),", "p.m{stop}..."), [8]),
-    ("U.S{stop}#2", [4]),
-    ("met..p.m{stop}", [5, 6, 7, 8]),
-    ("U.S{stop}#1..and", [1, 2]),
-    ("p.m{stop}..p.m{stop}", [8]),
-  ]
-
-  for (name, expected) in cases {
-    expect Names.new(page).find(name, page.words.map(_ => Mark.open), :kept) == expected
-  }
-}
-
-test "initials name or describe a thing, and take a or an by the name of their first letter" {
-  // With a comma after it, the page's article says nothing about the next word.
-  (prose, fits) = each(
-    (each("The U.S. sleeps", "A U.S. army sleeps", "An F.B.I. man sleeps"), true),
-    (each("A, U.S. army sleeps", "An, F.B.I. man sleeps"), true),
-    (each("U.S. the war", "An, U.S. army sleeps", "A, F.B.I. man sleeps"), false),
-  )
-  expect last_reply(prose, ["keep @1"]).has("The poem:") == fits
-}
+expect Page.new("a, b.\n(c").words[1].gap == ", "
+expect Page.new("a, b.\n(c").words[2].gap == ".\n("
