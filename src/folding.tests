@@ -2,7 +2,7 @@
 import ./page { Page }
 import ./samples { Count, Narrow, awkward_prose }
 
-fn folded(line: Str, width: Width) -> List<Text> { fold(line, width).map(row => row.text) }
+fn folded(line: Str, width: Width) -> List<Text> { fold_line(line, width).map(row => row.text) }
 
 test "a line ends at the last space that has at most the width before it" {
   expect folded("the old sea holds a boat", 11) == ["the old sea", "holds a", "boat"]
