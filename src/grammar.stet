@@ -1,7 +1,7 @@
 // The sentence patterns, as a machine that reads one part of speech at a time.
 //
 //   sentence  = [conjunction] [adverb | preposition phrase] clause, or a command
-//   clause    = phrase [of phrase] [adverb] predicate
+//   clause    = phrase [of phrase] [frequency] predicate
 //   predicate = verb, what that verb needs, [adverb] [preposition phrase]
 //   phrase    = pronoun | name | [determiner | owner] [adjective [adjective]] noun
 //   owner     = a phrase whose noun ends in 's
@@ -10,6 +10,10 @@
 // joined. Any adjective can have "very" before it, and one that completes a verb can have "so" or
 // "too". Subjects agree with their verbs, determiners with their nouns, and "a" or "an" with the
 // next sound.
+//
+// A frequency is an adverb such as "never" or "often". No other adverb can follow the subject, so
+// "She never folded the nets" fits, and "She gently folded the nets" doesn't. Like "not", it goes
+// after a helping verb, as in "She can never sleep", and it can go on either side of "be".
 
 pub type Person = first | third | other                    // I; she or the sea; you, we or they
 pub type Number = singular | not_plural | plural | either  // each; this; these; the
@@ -18,18 +22,18 @@ pub type Sound = vowel | consonant
 
 pub type Form = base | third | past | am | are | was | be | participle | gerund
 
-// What has to follow a verb.
+// What has to follow a verb. An adjectival is whatever can stand for an adjective after "be".
 pub type Complement =
-  | nothing        // sleep
-  | object         // hold the sea
-  | quality        // seem cold
-  | description    // be cold, in the sea, sleeping or broken
-  | condition      // being cold, in the sea or broken, but never "being sleeping"
-  | identity       // be a stone, or old men
-  | infinitive     // can sleep, or can be cold
-  | deed           // do sleep, but never "do be"
-  | participle     // have slept
-  | to_infinitive  // want to sleep
+  | nothing               // sleep
+  | object                // hold the sea
+  | quality               // seem cold
+  | be_adjectival_or_ing  // be cold, in the sea or broken, and also be sleeping
+  | be_adjectival         // being cold, in the sea or broken, but never "being sleeping"
+  | be_noun               // be a stone, or being old men
+  | infinitive            // can sleep, or can be cold
+  | deed                  // do sleep, but never "do be"
+  | participle            // have slept
+  | to_infinitive         // want to sleep
 
 pub type Part =
   | article(Sound)
@@ -170,7 +174,8 @@ table agrees(form: Form, person: Person) -> Bool {
 }
 
 fn is_auxiliary(complement: Complement) -> Bool {
-  complement is :description | :condition | :identity | :infinitive | :deed | :participle
+  complement is :be_adjectival_or_ing | :be_adjectival | :be_noun | :infinitive | :deed
+    | :participle
 }
 
 // Whether a verb with this complement carries meaning of its own, unlike "can" or "have".
@@ -188,13 +193,13 @@ fn after_verb(complement: Complement) -> State {
 
 fn begin_complement(complement: Complement, part: Part, sound: Sound) -> State? {
   match (complement, part) {
-    (:quality | :description | :condition, :adjective | :owner(_)) => :whole(:modifier)
-    (:quality | :description, :verbal_adjective) => :whole(:modifier)
-    (:quality | :description | :condition, :very | :degree) => :after_degree
-    (:description | :condition, :preposition) => phrase_for(:place)
-    (:description | :condition, :verb(:participle, :object)) => :whole(:verb)
-    (:description, :verb(:gerund, next)) if is_main(next) => after_verb(next)
-    (:identity, _) => Phrase { role: :object }.next(part, sound)
+    (:quality | :be_adjectival_or_ing | :be_adjectival, :adjective | :owner(_)) => :whole(:modifier)
+    (:quality | :be_adjectival_or_ing, :verbal_adjective) => :whole(:modifier)
+    (:quality | :be_adjectival_or_ing | :be_adjectival, :very | :degree) => :after_degree
+    (:be_adjectival_or_ing | :be_adjectival, :preposition) => phrase_for(:place)
+    (:be_adjectival_or_ing | :be_adjectival, :verb(:participle, :object)) => :whole(:verb)
+    (:be_adjectival_or_ing, :verb(:gerund, next)) if is_main(next) => after_verb(next)
+    (:be_noun, _) => Phrase { role: :object }.next(part, sound)
     (:infinitive, :verb(:base | :be, next)) if is_main(next) => after_verb(next)
     (:deed, :verb(:base, next)) if is_main(next) => after_verb(next)
     (:participle, :verb(:participle, next)) if is_main(next) => after_verb(next)

@@ -21,10 +21,10 @@ table Token | part: Part {
   holds     | :verb(:third, :object)
   broken    | :verb(:participle, :object)
   seems     | :verb(:third, :quality)
-  am        | :verb(:am, :identity)
-  are       | :verb(:are, :description)
-  was       | :verb(:was, :description)
-  be        | :verb(:be, :description)
+  am        | :verb(:am, :be_noun)
+  are       | :verb(:are, :be_adjectival_or_ing)
+  was       | :verb(:was, :be_adjectival_or_ing)
+  be        | :verb(:be, :be_adjectival_or_ing)
   can       | :verb(:past, :infinitive)
   has       | :verb(:third, :participle)
   want      | :verb(:base, :to_infinitive)

@@ -65,8 +65,6 @@ fn small_words() -> List<(Text, Entry)> {
     (:object_pronoun, "ourselves themselves mine yours hers ours theirs"),
     (:name, "nobody somebody everybody anybody someone everyone anyone nothing something"),
     (:name, "everything anything none"),
-    (:verb(:gerund, :condition), "being"),
-    (:verb(:gerund, :identity), "being"),
     (:verb(:base, :participle), "have haven't"),
     (:verb(:third, :participle), "has hasn't"),
     (:verb(:past, :participle), "had hadn't"),
@@ -103,13 +101,14 @@ fn small_words() -> List<(Text, Entry)> {
     (:degree, "so too"),
   ]
 
-  (forms_of_be(:description) + forms_of_be(:identity) + groups).flat_map(
-    ((part, words)) => uninflected(part, words)
-  )
+  // "Be" has two readings, since "old" can end "they are old", or lead on to "men".
+  be = forms_of_be(:be_adjectival_or_ing, after_being: :be_adjectival)
+    + forms_of_be(:be_noun, after_being: :be_noun)
+  (be + groups).flat_map(((part, words)) => uninflected(part, words))
 }
 
-// Each has two readings, since "old" can end "they are old", or lead on to "men".
-fn forms_of_be(complement: Complement) -> List<(Part, Str)> {
+// "Being" has a complement of its own, since no -ing verb can follow it.
+fn forms_of_be(complement: Complement, after_being: Complement) -> List<(Part, Str)> {
   [
     (:verb(:be, complement), "be"),
     (:verb(:am, complement), "am"),
@@ -117,6 +116,7 @@ fn forms_of_be(complement: Complement) -> List<(Part, Str)> {
     (:verb(:are, complement), "are were aren't weren't"),
     (:verb(:was, complement), "was wasn't"),
     (:verb(:participle, complement), "been"),
+    (:verb(:gerund, after_being), "being"),
     (:contraction(complement), "i'm you're he's she's it's we're they're that's there's"),
   ]
 }

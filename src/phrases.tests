@@ -149,6 +149,14 @@ test "an adverb has no place before an object or within one" {
   )
 }
 
+test "only an adverb such as never goes between a subject and its verb" {
+  expect fits(
+    each("She never folded the nets", "She can never sleep", "Gently she folded the nets")
+  )
+  expect fits(each("She never is cold", "She is never cold"))
+  expect not fits(each("She gently folded the nets", "She never can sleep"))
+}
+
 test "a noun after be can have adjectives and owners" {
   expect fits(
     each(

@@ -167,7 +167,7 @@ table suits_after(before: Part, kind: Kind) -> Int {
   :subject_pronoun(_) or :verb(_, :infinitive) or :verb(_, :deed) | :action => 4
   :verb(_, :participle) or :frequency or :negation or :to | :action         => 2
   :noun(_) or :name or :relative  | :action                                 => 1
-  :verb(_, :description) or :verb(_, :condition) or :verb(_, :quality) or :very | :quality => 2
+  :verb(_, :quality | :be_adjectival | :be_adjectival_or_ing) or :very | :quality => 2
   _                               | _                                       => 0
 }
 
