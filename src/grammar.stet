@@ -20,6 +20,10 @@ pub type Number = singular | not_plural | plural | either  // each; this; these;
 pub type Noun = countable | mass | plural
 pub type Sound = vowel | consonant
 
+// A verbal adjective is a known verb with -ing, as in "the sleeping town". It's like any other,
+// except that it can't complete "being", or "is being sleeping" would fit after all.
+pub type Adjective = plain | verbal
+
 pub type Form = base | third | past | am | are | was | be | participle | gerund
 
 // What has to follow a verb. An adjectival is whatever can stand for an adjective after "be".
@@ -38,8 +42,7 @@ pub type Complement =
 pub type Part =
   | article(Sound)
   | determiner(Number)
-  | adjective
-  | verbal_adjective  // A verb with -ing, as in "the sleeping town".
+  | adjective(Adjective)
   | very
   | degree  // "So" or "too", before an adjective.
   | noun(Noun)
@@ -62,7 +65,7 @@ pub type Part =
 pub fn Part.description(self) -> Str {
   match self {
     :article(_) | :determiner(_) | :owner(_) => "a word that needs a noun"
-    :adjective | :verbal_adjective => "an adjective"
+    :adjective(_) => "an adjective"
     :noun(_) | :name => "a noun"
     :subject_pronoun(_) | :object_pronoun | :relative => "a pronoun"
     :verb(_, _) | :contraction(_) => "a verb"
@@ -71,8 +74,6 @@ pub fn Part.description(self) -> Str {
     :conjunction | :subordinator => "a conjunction"
   }
 }
-
-fn Part.is_adjective(self) -> Bool { self is :adjective | :verbal_adjective }
 
 // What a noun phrase is for. A source is the phrase after "of".
 pub type Role =
@@ -158,7 +159,7 @@ pub fn State.next(self, part: Part, sound: Sound) -> State? {
       else => begin_complement(complement, part, sound)
     }
     :after_modifier(complement) => begin_complement(complement, part, sound)
-    :after_degree => if part.is_adjective() { :whole(:modifier) } else { none }
+    :after_degree => if part is :adjective(_) { :whole(:modifier) } else { none }
     :whole(ending) => go_on(ending, part)
   }
 }
@@ -193,8 +194,9 @@ fn after_verb(complement: Complement) -> State {
 
 fn begin_complement(complement: Complement, part: Part, sound: Sound) -> State? {
   match (complement, part) {
-    (:quality | :be_adjectival_or_ing | :be_adjectival, :adjective | :owner(_)) => :whole(:modifier)
-    (:quality | :be_adjectival_or_ing, :verbal_adjective) => :whole(:modifier)
+    (:quality | :be_adjectival_or_ing | :be_adjectival, :adjective(:plain) | :owner(_)) =>
+      :whole(:modifier)
+    (:quality | :be_adjectival_or_ing, :adjective(:verbal)) => :whole(:modifier)
     (:quality | :be_adjectival_or_ing | :be_adjectival, :very | :degree) => :after_degree
     (:be_adjectival_or_ing | :be_adjectival, :preposition) => phrase_for(:place)
     (:be_adjectival_or_ing | :be_adjectival, :verb(:participle, :object)) => :whole(:verb)
@@ -223,7 +225,7 @@ fn go_on(ending: Ending, part: Part) -> State? {
 
 fn Phrase.next(self, part: Part, sound: Sound) -> State? {
   if @sound is some(needed) and needed != sound { return none }
-  if @needs_adjective and not part.is_adjective() { return none }
+  if @needs_adjective and part is not :adjective(_) { return none }
   is_empty = @determiner is none and @adjectives == 0
   match part {
     :article(next) if is_empty =>
@@ -232,7 +234,7 @@ fn Phrase.next(self, part: Part, sound: Sound) -> State? {
     // The words so far go with the owner, which then stands where "her" could.
     :owner(noun) if goes_with(@determiner, noun) =>
       :phrase(Phrase { role: @role, determiner: :either })
-    :adjective | :verbal_adjective | :owner(_) if @adjectives < 2 =>
+    :adjective(_) | :owner(_) if @adjectives < 2 =>
       :phrase(Phrase { ..self, adjectives: @adjectives + 1, sound: none, needs_adjective: false })
     :very if @adjectives < 2 => :phrase(Phrase { ..self, sound: none, needs_adjective: true })
     :noun(noun) if goes_with(@determiner, noun) => {

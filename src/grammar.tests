@@ -3,8 +3,8 @@ table Token | part: Part {
   an        | :article(:vowel)
   the       | :determiner(:either)
   these     | :determiner(:plural)
-  cold      | :adjective
-  old       | :adjective
+  cold      | :adjective(:plain)
+  old       | :adjective(:plain)
   stone     | :noun(:countable)
   owl       | :noun(:countable)
   rain      | :noun(:mass)

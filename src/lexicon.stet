@@ -27,10 +27,10 @@ fn content_words() -> List<(Text, Entry)> {
   })
 
   verbal_adjectives = vocabulary.intransitive_verbs.words().map(stem => {
-    (inflection.with_ing(stem), Entry { stem, part: :verbal_adjective })
+    (inflection.with_ing(stem), Entry { stem, part: :adjective(:verbal) })
   })
 
-  uninflected(:adjective, vocabulary.adjectives)
+  uninflected(:adjective(:plain), vocabulary.adjectives)
     + uninflected(:noun(:countable), vocabulary.countable_nouns)
     + uninflected(:noun(:mass), vocabulary.mass_nouns)
     + plurals

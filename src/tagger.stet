@@ -106,7 +106,7 @@ fn by_ending(word: Str) -> List<Part> {
   if word.bytes.all(byte => byte.is_digit() or ",.:".has(byte)) {
     [:determiner(if word == "1" { :singular } else { :plural })]
   } else if word.ends_with(".") {
-    [:noun(:countable), :adjective]
+    [:noun(:countable), :adjective(:plain)]
   } else if ends_in(word, "ly") {
     [:adverb]
   } else if ends_in(word, "ness ity ism ance ence ancy ency hood dom") {
@@ -114,19 +114,19 @@ fn by_ending(word: Str) -> List<Part> {
   } else if ends_in(word, "tion sion ment ship ure ist") {
     [:noun(:countable)]
   } else if ends_in(word, "ous ful less ive able ible ical ic est") {
-    [:adjective]
+    [:adjective(:plain)]
   } else if ends_in(word, "ing") {
-    [:verb(:gerund, :nothing), :verb(:gerund, :object), :adjective]
+    [:verb(:gerund, :nothing), :verb(:gerund, :object), :adjective(:plain)]
   } else if ends_in(word, "ed") {
-    [:verb(:past, :object), :verb(:past, :nothing), :verb(:participle, :object), :adjective]
+    [:verb(:past, :object), :verb(:past, :nothing), :verb(:participle, :object), :adjective(:plain)]
   } else if ends_in(word, "s") and not ends_in(word, "ss us is") {
     [:noun(:plural), :verb(:third, :object), :verb(:third, :nothing)]
   } else if ends_in(word, "al ant ary") or word.has('-') {
-    [:adjective, :noun(:countable)]
+    [:adjective(:plain), :noun(:countable)]
   } else if ends_in(word, "ent ish") {
-    [:adjective, :noun(:countable), :verb(:base, :object)]
+    [:adjective(:plain), :noun(:countable), :verb(:base, :object)]
   } else {
-    [:noun(:countable), :adjective, :verb(:base, :object), :verb(:base, :nothing)]
+    [:noun(:countable), :adjective(:plain), :verb(:base, :object), :verb(:base, :nothing)]
   }
 }
 
@@ -137,7 +137,7 @@ fn ends_in(word: Str, endings: Str) -> Bool {
 fn kind_of(part: Part) -> Kind {
   match part {
     :noun(_) | :name => :thing
-    :adjective | :verbal_adjective => :quality
+    :adjective(_) => :quality
     :verb(_, _) => :action
     else => :other
   }
@@ -161,22 +161,22 @@ fn suitability(kind: Kind, neighbors: Neighbors) -> Int {
 table suits_after(before: Part, kind: Kind) -> Int {
   :article(_) or :determiner(_) or :owner(_) or :of | :action               => -4
   :article(_) or :determiner(_) or :owner(_) or :of | :thing                => 1
-  :adjective or :verbal_adjective | :action                                 => -4
-  :adjective or :verbal_adjective | :thing                                  => 1
-  :preposition                    | :thing                                  => 2
+  :adjective(_)                  | :action                                  => -4
+  :adjective(_)                  | :thing                                   => 1
+  :preposition                   | :thing                                   => 2
   :subject_pronoun(_) or :verb(_, :infinitive) or :verb(_, :deed) | :action => 4
   :verb(_, :participle) or :frequency or :negation or :to | :action         => 2
-  :noun(_) or :name or :relative  | :action                                 => 1
+  :noun(_) or :name or :relative | :action                                  => 1
   :verb(_, :quality | :be_adjectival | :be_adjectival_or_ing) or :very | :quality => 2
-  _                               | _                                       => 0
+  _                              | _                                        => 0
 }
 
 table suits_before(after: Part, kind: Kind) -> Int {
-  :noun(_) or :owner(_) or :adjective or :verbal_adjective | :quality => 2
-  :article(_) or :determiner(_) or :object_pronoun | :action          => 2
-  :subject_pronoun(:third) | :action                                  => 1
-  :of or :verb(_, _)       | :thing                                   => 2
-  _                        | _                                        => 0
+  :noun(_) or :owner(_) or :adjective(_) | :quality          => 2
+  :article(_) or :determiner(_) or :object_pronoun | :action => 2
+  :subject_pronoun(:third)               | :action           => 1
+  :of or :verb(_, _)                     | :thing            => 2
+  _                                      | _                 => 0
 }
 
 // For each spelling that stands right after "a" or "an", the sound that the first of those shows.

@@ -3,13 +3,13 @@ fn best_guesses(prose: Str) -> List<Part> { tag(Page.new(prose)).map(word => wor
 test "nonsense is read by its endings and its neighbors" {
   expect best_guesses("The slithy toves will gimble in a frumious wabe") == [
     :determiner(:either),
-    :adjective,
+    :adjective(:plain),
     :noun(:plural),
     :verb(:past, :infinitive),
     :verb(:base, :object),
     :preposition,
     :article(:consonant),
-    :adjective,
+    :adjective(:plain),
     :noun(:countable),
   ]
   expect best_guesses("It burbles uffishly")[1..] == [:verb(:third, :object), :adverb]
@@ -18,9 +18,9 @@ test "nonsense is read by its endings and its neighbors" {
 test "neighbors decide between a known word's parts of speech" {
   expect best_guesses("the rose")[1] == :noun(:countable)
   expect best_guesses("she rose")[1] == :verb(:past, :nothing)
-  expect best_guesses("the cold stone")[1] == :adjective
+  expect best_guesses("the cold stone")[1] == :adjective(:plain)
   expect best_guesses("the cold of winter")[1] == :noun(:mass)
-  expect best_guesses("a sleeping town")[1] == :verbal_adjective
+  expect best_guesses("a sleeping town")[1] == :adjective(:verbal)
 }
 
 test "an unknown word is a verb when an object follows it" {
@@ -49,4 +49,4 @@ expect tag(Page.new("most"))[0].guesses.is_empty()
 expect first_sound(each("owl", "hour", "élan", "unimportant")) == :vowel
 expect first_sound(each("sea", "house", "universe", "海")) == :consonant
 expect best_guesses("at 9 p.m. Toves")[3] == :noun(:plural)
-expect best_guesses("very slithy") == [:very, :adjective]
+expect best_guesses("very slithy") == [:very, :adjective(:plain)]

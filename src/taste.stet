@@ -84,10 +84,10 @@ table pattern_cost(before: State, part: Part) -> Int {
   :start                                | :verb(_, _)                   => 16
   :start or :joined                     | :adverb or :preposition       => 10
   :start                                | :conjunction                  => 10
-  :phrase(Phrase { adjectives: 1, .. }) | :adjective or :verbal_adjective or :owner(_) => 20
-  :phrase(_)                            | :adjective or :verbal_adjective or :owner(_) => 8
-  :after_verb(:be_noun)                 | :adjective or :verbal_adjective or :owner(_) => 8
-  :after_modifier(:be_noun)             | :adjective or :verbal_adjective or :owner(_) => 8
+  :phrase(Phrase { adjectives: 1, .. }) | :adjective(_) or :owner(_)    => 20
+  :phrase(_)                            | :adjective(_) or :owner(_)    => 8
+  :after_verb(:be_noun)                 | :adjective(_) or :owner(_)    => 8
+  :after_modifier(:be_noun)             | :adjective(_) or :owner(_)    => 8
   :whole(:verb)                         | :adverb                       => 7
   :whole(_)                             | :adverb                       => 20
   _                                     | :adverb or :frequency or :of  => 7
