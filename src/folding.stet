@@ -110,7 +110,7 @@ fn taken_apart(text: Str) -> List<Letter> {
 fn Letter.is_space(self) -> Bool { @text == " " }
 
 // Whether no text stands past the last column. Spaces at the end may.
-spec fn fits(letters: [Letter], width: Int) -> Bool {
+spec fn is_within_width(letters: [Letter], width: Int) -> Bool {
   every at, letter in letters {
     if letter.text != " " { letters[..at + 1].sum(each => each.columns) <= width }
   }
@@ -125,7 +125,7 @@ fn spans_for(letters: [Letter], width: Width) -> List<Span> {
 
   // No row is too wide.
   claim every span in result {
-    span.from <= span.to <= letters.size and fits(letters[span.from..span.to], width)
+    span.from <= span.to <= letters.size and is_within_width(letters[span.from..span.to], width)
   }
 
   // The rows have every letter once and in order, except for spaces between one and the next.
@@ -133,7 +133,7 @@ fn spans_for(letters: [Letter], width: Width) -> List<Span> {
   claim every at in 1..result.size { are_spaces(letters, result[at - 1].to, result[at].from) }
 
   // A line that fits is left whole.
-  claim if fits(letters, width) { result.size == 1 }
+  claim if is_within_width(letters, width) { result.size == 1 }
   claim terminates
 
   end = text_end(letters)
@@ -141,7 +141,7 @@ fn spans_for(letters: [Letter], width: Width) -> List<Span> {
   loop {
     decreases letters.size - from
     invariant every span in spans {
-      span.from <= span.to <= letters.size and fits(letters[span.from..span.to], width)
+      span.from <= span.to <= letters.size and is_within_width(letters[span.from..span.to], width)
     }
 
     invariant if spans.is_empty() {

@@ -16,7 +16,7 @@ pub data Obstacle {
 }
 
 // The toll on a struck word. Any toll outweighs all matters of taste, so the fewest are asked back.
-const rescue_cost = 1
+const rescue_toll = 1
 
 // The marks as they'd be once these words were freed.
 spec fn freeing(freed: [Size], marks: [Mark]) -> [Mark] {
@@ -82,7 +82,7 @@ fn rescuers(words: [Tagged], marks: [Mark]) -> List<Size> {
   claim are_fewest(result, words, marks)
 
   unstruck = marks.map(mark => if mark == :struck { Mark.open } else { mark })
-  tolls = marks.map(mark => Size(if mark == :struck { rescue_cost } else { 0 }))
+  tolls = marks.map(mark => Size(if mark == :struck { rescue_toll } else { 0 }))
   prove unstruck == with_none_struck(marks)
   prove every rival: List<Pick> {
     honors(rival.map(pick => pick.word), unstruck)
@@ -93,7 +93,7 @@ fn rescuers(words: [Tagged], marks: [Mark]) -> List<Size> {
 
   prove every rival: List<Pick> {
     paid_by(rival, tolls)
-      == rescue_cost * rival.map(pick => pick.word).count(word => marks.get(word) == :struck)
+      == rescue_toll * rival.map(pick => pick.word).count(word => marks.get(word) == :struck)
   }
 
   path = plain_path(words, unstruck, marks.map(_ => 0), tolls) else return []
@@ -101,7 +101,7 @@ fn rescuers(words: [Tagged], marks: [Mark]) -> List<Size> {
   struck = path.filter(word => marks[word] == :struck)
   prove honors(path, freeing(struck, marks))
   prove has_poem(words, freeing(struck, marks))
-  prove path.sum(word => tolls.get(word) else 0) == rescue_cost * struck.size
+  prove path.sum(word => tolls.get(word) else 0) == rescue_toll * struck.size
   struck
 }
 

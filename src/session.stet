@@ -146,13 +146,13 @@ fn Session.explain(self, obstacle: Obstacle) -> List<Text> {
   }
 
   for word in obstacle.in_the_way {
-    reading = if @reading.words[word].guesses.first() is some(guess) {
+    reason = if @reading.words[word].guesses.first() is some(guess) {
       "I read it as {guess.part.description()}, and no sentence has room for it there."
     } else {
       "None of my sentence patterns uses that word."
     }
 
-    lines.push("{quoted(@names.of_word(word))} is in the way. {reading}")
+    lines.push("{quoted(@names.of_word(word))} is in the way. {reason}")
   }
 
   if obstacle.has_sentence {

@@ -80,77 +80,87 @@ pub fn Reading.suggest(
   claim every offer in result { earlier.has(offer) or is_poem(offer.words, @words) }
   claim if has_poem(@words, marks) { not result.is_empty() }
 
-  var offers = earlier.filter(offer => is_honored(offer.words, marks)), drafts = List<Offer>()
+  var offers = earlier.filter(offer => is_honored(offer.words, marks)), proposals = List<Offer>()
   for at, spacing in Spacing.all {
-    invariant if at > 0 and has_poem(@words, marks) { offers.size + drafts.size > 0 }
+    invariant if at > 0 and has_poem(@words, marks) { offers.size + proposals.size > 0 }
 
     // Stating this keeps the proof quick.
-    invariant every draft in drafts { honors(draft.words, marks) and is_poem(draft.words, @words) }
+    invariant every proposal in proposals {
+      honors(proposal.words, marks) and is_poem(proposal.words, @words)
+    }
 
     if offers.size >= most_offers or offers.any(offer => offer.spacing == spacing) { continue }
-    found = @drafts(offers, marks, spacing, @biases(offers, declined, seed))
+    found = @proposals(offers, marks, spacing, @biases(offers, declined, seed))
     if found.is_empty() { break }
-    if @most_unlike(offers, found.filter(draft => draft.spacing == spacing)) is some(offer) {
+    if @most_unlike(offers, found.filter(proposal => proposal.spacing == spacing)) is some(offer) {
       offers.push(offer)
     }
 
-    drafts.append(found)
+    proposals.append(found)
   }
 
   // A spacing that couldn't be had leaves its place to a poem that differs in another way.
-  while offers.size < most_offers and @most_unlike(offers, drafts) is some(offer) {
+  while offers.size < most_offers and @most_unlike(offers, proposals) is some(offer) {
     offers.push(offer)
   }
 
   offers
 }
 
-// The draft that adds the most to these offers, or none if each is like one of them.
-fn Reading.most_unlike(self, offers: [Offer], drafts: [Offer]) -> Offer? {
+// The proposal that adds the most to these offers, or none if each is like one of them.
+fn Reading.most_unlike(self, offers: [Offer], proposals: [Offer]) -> Offer? {
   claim if result is some(best) {
-    drafts.has(best) and every offer in offers { not best.is_like(offer, @words) }
+    proposals.has(best) and every offer in offers { not best.is_like(offer, @words) }
   }
 
-  claim if offers.is_empty() and not drafts.is_empty() { result is not none }
+  claim if offers.is_empty() and not proposals.is_empty() { result is not none }
 
-  drafts.filter(draft => not offers.any(offer => draft.is_like(offer, @words))).max_by(draft => {
-    has_new_spacing = offers.all(offer => offer.spacing != draft.spacing)
-    (draft.has_new_mood(offers), has_new_spacing, @mood_strength(draft))
-  })
+  proposals
+    .filter(proposal => not offers.any(offer => proposal.is_like(offer, @words)))
+    .max_by(proposal => {
+      has_new_spacing = offers.all(offer => offer.spacing != proposal.spacing)
+      (proposal.has_new_mood(offers), has_new_spacing, @mood_strength(proposal))
+    })
 }
 
 fn Offer.has_new_mood(self, others: [Offer]) -> Bool { others.all(other => other.mood != @mood) }
 
-// Poems that aim for this spacing, and for a mood and words that the other offers don't have.
-// There are none if no pattern fits.
-fn Reading.drafts(
+// Poems that might be offered. They aim for this spacing, and for a mood and words that the other
+// offers don't have. There are none if no pattern fits.
+fn Reading.proposals(
   self,
   others: [Offer],
   marks: [Mark],
   spacing: Spacing,
   biases: [Int],
 ) -> List<Offer> {
-  claim every draft in result { honors(draft.words, marks) and is_poem(draft.words, @words) }
+  claim every proposal in result {
+    honors(proposal.words, marks) and is_poem(proposal.words, @words)
+  }
+
   claim if others.is_empty() and has_poem(@words, marks) { not result.is_empty() }
 
   aims = @moods_to_try(others, marks)
-  var drafts = List<Offer>()
+  var proposals = List<Offer>()
   for aim in aims {
     wanted = Taste { word_costs: @word_costs(aim, biases), spacing, sentences: 2 }
-    drafts.push(@draft(marks, wanted) else return [])
+    proposals.push(@propose(marks, wanted) else return [])
   }
 
   // Insisting makes for stiffer poems and takes more searches, so it stops as soon as one will do.
   for insistence in mood_insistences {
     for aim in aims {
-      if drafts.any(draft => draft.spacing == spacing and draft.has_new_mood(others)) { break }
+      if proposals.any(proposal => proposal.spacing == spacing and proposal.has_new_mood(others)) {
+        break
+      }
+
       word_costs = @insistent_costs(aim, insistence, biases, others)
       wanted = Taste { word_costs, spacing, sentences: 2, insists_on_spacing: true }
-      drafts.push(@draft(marks, wanted) else return [])
+      proposals.push(@propose(marks, wanted) else return [])
     }
   }
 
-  drafts
+  proposals
 }
 
 fn Reading.word_costs(self, aim: Mood, biases: [Int]) -> List<Int> {
@@ -203,7 +213,7 @@ fn Reading.moods_to_try(self, others: [Offer], marks: [Mark]) -> List<Mood> {
   unused.filter(mood => left.has(mood)) + unused.filter(mood => not left.has(mood)).first_items(1)
 }
 
-fn Reading.draft(self, marks: [Mark], wanted: Taste) -> Offer? {
+fn Reading.propose(self, marks: [Mark], wanted: Taste) -> Offer? {
   claim if result is some(offer) { honors(offer.words, marks) and is_poem(offer.words, @words) }
   claim if has_poem(@words, marks) { result is not none }
 
