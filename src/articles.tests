@@ -1,6 +1,3 @@
-// Whether a word takes "a" or "an".
-import ./grammar { Sound }
-import ./page { Page }
 import ./screen { blames, fits, last_reply, listed_poems }
 import ./tagger
 
@@ -26,6 +23,9 @@ test "the other article isn't offered, even for the same word elsewhere" {
 test "a capital A in mid-sentence says nothing about the next word" {
   expect blames("We found vitamin A intake.", "A intake") == ["A"]
 }
+
+expect first_sound(each("owl", "hour", "élan", "unimportant")) == :vowel
+expect first_sound(each("sea", "house", "universe", "海")) == :consonant
 
 test "initials name or describe a thing, and take a or an by the name of their first letter" {
   // With a comma after it, the page's article says nothing about the next word.

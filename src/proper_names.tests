@@ -1,5 +1,3 @@
-// Which words are read as names, such as "Mary".
-import ./page { Page }
 import ./screen { Printed, blames, fits, last_reply, listed_poems, printed_poem }
 import ./tagger
 

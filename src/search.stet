@@ -172,7 +172,7 @@ fn extend(trails: [Trail], words: [Tagged], word: Size, toll: Size, taste: Taste
 
       cost = trail.cost
         + taste.step_cost(word, guess, before, place.sentences)
-        + (if words[word].is_capitalized { capital_cost(before, guess.part) } else { 0 })
+        + (if words[word].has_capital_then_small { capital_cost(before, guess.part) } else { 0 })
         + if repeats(trail.last, words, guess, repeat_reach) { repeat_cost(guess.part) } else { 0 }
       last = Frozen.of(Link { word, guess: number, before, previous: trail.last })
       enter(edit best, Trail { place, last, missed: trail.missed, paid: trail.paid + toll, cost })

@@ -46,7 +46,5 @@ test "the other readings are kept, as doubtful ones" {
 
 expect best_guesses(each("12", "1,000", "2.5")) == [:determiner(:plural)]
 expect tag(Page.new("most"))[0].guesses.is_empty()
-expect first_sound(each("owl", "hour", "élan", "unimportant")) == :vowel
-expect first_sound(each("sea", "house", "universe", "海")) == :consonant
 expect best_guesses("at 9 p.m. Toves")[3] == :noun(:plural)
 expect best_guesses("very slithy") == [:very, :adjective(:plain)]
