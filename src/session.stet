@@ -5,9 +5,9 @@ import ./draft
 import ./layout { Setting, obeys, read_through }
 import ./marks { Mark, honors }
 import ./names { Names, quoted }
-import ./obstacles { Obstacle }
+import ./obstacles
 import ./page { Page }
-import ./partner { Move, Plan }
+import ./partner { Plan }
 import ./paths { has_poem }
 import ./suggestions { Offer, Reading }
 import ./view
@@ -133,40 +133,12 @@ fn Session.advice(self) -> List<Text> {
   claim if has_poem(@reading.words, @board.marks) { obstacles.find never called }
 
   if @board.offers.is_empty() {
-    return @explain(obstacles.find(@reading.words, @board.marks))
+    obstacle = obstacles.find(@reading.words, @board.marks)
+    return view.obstacle(@names, @reading.words, obstacle)
   }
 
   ["I can see:"] + view.offers(@page, @board.offers.map(offer => @board.as_set(offer)))
 }
-
-fn Session.explain(self, obstacle: Obstacle) -> List<Text> {
-  var lines = List<Text>()
-  if not obstacle.has_sentence {
-    lines.push("I can't make any sentence from the words that are left.")
-  }
-
-  for word in obstacle.in_the_way {
-    reason = if @reading.words[word].guesses.first() is some(guess) {
-      "I read it as {guess.part.description()}, and no sentence has room for it there."
-    } else {
-      "None of my sentence patterns uses that word."
-    }
-
-    lines.push("{quoted(@names.of_word(word))} is in the way. {reason}")
-  }
-
-  if obstacle.has_sentence {
-    lines.push("To go on, try: free {@listed(obstacle.in_the_way)}")
-  }
-
-  if not obstacle.rescuers.is_empty() {
-    lines.push("To bring back what's missing, try: free {@listed(obstacle.rescuers)}")
-  }
-
-  lines
-}
-
-fn Session.listed(self, words: [Size]) -> Text { words.map(word => @names.of_word(word)).join(" ") }
 
 // If any of the names is unclear, no word is marked.
 fn Session.mark(edit self, names: [Str], mark: Mark) -> List<Text> {
@@ -191,25 +163,12 @@ fn Session.pass(edit self) -> List<Text> {
 }
 
 fn Session.let_partner_move(edit self, plan: Plan) -> List<Text> {
-  report = @describe(partner.take_turn(edit @board, @reading, plan))
+  report = view.partners_move(@page, partner.take_turn(edit @board, @reading, plan))
   if @board.offers.first() is some(only) and not @board.marks.has(:open) {
     return report + @finish(@board.as_set(only).lines())
   }
 
   report + @position() + if @board.offers.is_empty() { [] } else { reminder }
-}
-
-fn Session.describe(self, move: Move) -> List<Text> {
-  var sentences = List<Text>()
-  if not move.kept.is_empty() {
-    sentences.push("I keep {quoted(view.words_of(@page, move.kept))}.")
-  }
-
-  if not move.struck.is_empty() {
-    sentences.push("I strike {move.struck.size.with_noun("word")}.")
-  }
-
-  if sentences.is_empty() { [] } else { [sentences.join(" "), ""] }
 }
 
 fn Session.undo(edit self) -> List<Text> {
@@ -246,13 +205,10 @@ fn Session.no_such_offer(self) -> List<Text> { ["No poem has that number."] + @a
 
 fn Session.show_draft(self) -> List<Text> {
   if not @board.marks.has(:kept) { return ["No word is kept yet."] }
-  ["The draft:"] + @laid_out(@board.draft_lines(@page)) + ["", @verdict()]
+  ["The draft:"] + @laid_out(@board.draft_lines(@page)) + ["", view.verdict(@draft_fits())]
 }
 
-fn Session.verdict(self) -> Text {
-  verb = if draft.fits(@reading.words, @board.marks) { "fits" } else { "doesn't fit" }
-  "The draft {verb} the sentence patterns."
-}
+fn Session.draft_fits(self) -> Bool { draft.fits(@reading.words, @board.marks) }
 
 fn Session.adopt(edit self, offer: Offer) -> List<Text> {
   proved require @board.offers.has(offer)
@@ -284,15 +240,7 @@ fn Session.set(edit self, names: [Str], setting: Setting) -> List<Text> {
 fn Session.list_replacements(self, name: Str) -> List<Text> {
   word = @names.find_kept_word(name, @board.marks) catch problem { return @names.explain(problem) }
   found = draft.replacements(@reading.words, @board.marks, word)
-  place = "in place of {quoted(@names.of_word(word))}"
-  if found.is_empty() { return ["No word within reach makes the draft fit {place}."] }
-
-  rows = found.map(other => {
-    note = if @board.marks[other] == :struck { " (struck)" } else { "" }
-    "  {@names.of_word(other)}{note}"
-  })
-
-  ["Each of these makes the draft fit {place}:"] + rows
+  view.replacements(@names, @board.marks, word, found)
 }
 
 fn Session.swap(edit self, name: Str, other_name: Str) -> List<Text> {
@@ -313,7 +261,8 @@ fn Session.revise(edit self, take revised: Board) -> List<Text> {
   if revised == @board { return ["That changes nothing."] }
   @earlier.push(@board)
   @board = revised
-  ["The draft:"] + view.alone(@page, @board.draft_lines(@page)) + [@verdict(), ""] + @advice()
+  poem = view.alone(@page, @board.draft_lines(@page))
+  ["The draft:"] + poem + [view.verdict(@draft_fits()), ""] + @advice()
 }
 
 fn Session.finish_with_kept_words(edit self) -> List<Text> {

@@ -1,8 +1,12 @@
-// Lays out pages and poems as lines of text.
+// Lays out pages and poems as lines of text, and puts what the partner has found or done in words.
 import unicode
 import ./marks { Mark }
+import ./names { Names, quoted }
+import ./obstacles { Obstacle }
 import ./page { Page }
+import ./partner { Move }
 import ./suggestions { Offer }
+import ./tagger { Tagged }
 
 const longest_rule = 72
 
@@ -68,6 +72,68 @@ fn on_one_line(page: Page, lines: [List<Size>]) -> Text {
   stanzas.map(stanza => stanza.map(line => words_of(page, line)).join(" / ")).join(" // ")
 }
 
-pub fn words_of(page: Page, line: [Size]) -> Text {
+fn words_of(page: Page, line: [Size]) -> Text {
   line.map(index => page.words[index].text).join(" ")
+}
+
+// It's empty if the partner has marked nothing.
+pub fn partners_move(page: Page, move: Move) -> List<Text> {
+  var sentences = List<Text>()
+  if not move.kept.is_empty() {
+    sentences.push("I keep {quoted(words_of(page, move.kept))}.")
+  }
+
+  if not move.struck.is_empty() {
+    sentences.push("I strike {move.struck.size.with_noun("word")}.")
+  }
+
+  if sentences.is_empty() { [] } else { [sentences.join(" "), ""] }
+}
+
+// Says what's in the way, and gives commands that the writer can type to go on.
+pub fn obstacle(names: Names, words: [Tagged], found: Obstacle) -> List<Text> {
+  var lines = List<Text>()
+  if not found.has_sentence {
+    lines.push("I can't make any sentence from the words that are left.")
+  }
+
+  for word in found.in_the_way {
+    reason = if words[word].guesses.first() is some(guess) {
+      "I read it as {guess.part.description()}, and no sentence has room for it there."
+    } else {
+      "None of my sentence patterns uses that word."
+    }
+
+    lines.push("{quoted(names.of_word(word))} is in the way. {reason}")
+  }
+
+  if found.has_sentence {
+    lines.push("To go on, try: free {listed(names, found.in_the_way)}")
+  }
+
+  if not found.rescuers.is_empty() {
+    lines.push("To bring back what's missing, try: free {listed(names, found.rescuers)}")
+  }
+
+  lines
+}
+
+fn listed(names: Names, words: [Size]) -> Text { words.map(word => names.of_word(word)).join(" ") }
+
+pub fn verdict(draft_fits: Bool) -> Text {
+  verb = if draft_fits { "fits" } else { "doesn't fit" }
+  "The draft {verb} the sentence patterns."
+}
+
+// Lists the words that were `found` to make the draft fit in place of `word`.
+pub fn replacements(names: Names, marks: [Mark], word: Size, found: [Size]) -> List<Text> {
+  place = "in place of {quoted(names.of_word(word))}"
+  if found.is_empty() { return ["No word within reach makes the draft fit {place}."] }
+
+  rows = found.map(other => {
+    note = if marks[other] == :struck { " (struck)" } else { "" }
+    "  {names.of_word(other)}{note}"
+  })
+
+  ["Each of these makes the draft fit {place}:"] + rows
 }
