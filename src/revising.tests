@@ -235,8 +235,3 @@ test "a repeated OTHER is asked about among those within reach" {
     == "The sea holds / the darkness"
   expect reply_to([keep_misfit, "swap a boat..an"]) == ["\"boat..an\" isn't a single word."]
 }
-
-test "help lists the commands for a draft" {
-  listed = reply_to(["help"]).map(row => printed_words(row)[0])
-  expect listed.has(each("draft", "break", "stanza", "join", "take", "swap"))
-}

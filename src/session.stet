@@ -1,6 +1,7 @@
 // The conversation: each line that the writer types gets some lines in reply.
 import unicode
 import ./board { Board }
+import ./commands { Command }
 import ./draft
 import ./layout { Setting, obeys, read_through }
 import ./marks { Mark, honors }
@@ -11,35 +12,6 @@ import ./partner { Plan }
 import ./paths { has_poem }
 import ./suggestions { Offer, Reading }
 import ./view
-
-table Command | usage: Str          | purpose: Str {
-  keep        | "keep WORD..."      | "keep words for the poem"
-  strike      | "strike WORD..."    | "strike words out"
-  free        | "free WORD..."      | "make kept or struck words undecided again, without using a turn"
-  pass        | "pass"              | "let me take a turn"
-  undo        | "undo"              | "take back your last move, and my reply"
-  more        | "more"              | "ask for other poems"
-  show        | "show N"            | "see poem N on the emptied page"
-  choose      | "choose N"          | "finish with poem N"
-  take        | "take N"            | "keep the words and lines of poem N as your draft, and go on"
-  draft       | "draft"             | "see the kept words as a poem, and whether they fit my patterns"
-  break       | "break WORD..."     | "begin a line at each of these kept words"
-  stanza      | "stanza WORD..."    | "begin a stanza at each of these kept words"
-  join        | "join WORD..."      | "run each of these kept words on from the word before it"
-  swap        | "swap WORD [OTHER]" | "list what could replace a kept word, or replace it with OTHER"
-  page        | "page"              | "see the page as it stands"
-  text        | "text"              | "see the page as it was"
-  done        | "done"              | "finish with just the kept words"
-  help        | "help"              | "see this list"
-  quit        | "quit"              | "leave without a poem"
-}
-
-fn Command.hint(self) -> List<Text> { ["Type it like this: {@usage}"] }
-
-const naming_help: List<Text> = [
-  "A WORD is spelled as on the page, and sea#2 is the second \"sea\".",
-  "It can also be a stretch, as in cold..rain, or whole lines, as in @3 or @3-5.",
-]
 
 const reminder: List<Text> = ["", "Your turn: keep, strike, pass, more, show N or choose N."]
 
@@ -72,8 +44,7 @@ pub fn Session.answer(edit self, line: Str) -> List<Text> {
     else return ["I don't know the command {quoted(verb)}. Type help for the list."]
 
   operands = words[1..]
-  takes_operands = command.usage != command.name
-  if operands.is_empty() == takes_operands { return command.hint() }
+  if operands.is_empty() == command.takes_operands { return command.hint() }
   @obey(command, operands)
 }
 
@@ -101,9 +72,9 @@ fn Session.obey(edit self, command: Command, operands: [Str]) -> List<Text> {
     :pass => @pass()
     :undo => @undo()
     :more => @look_again()
-    :show => @laid_out(@offered_poem(operands) else return @no_such_offer())
-    :choose => @finish(@offered_poem(operands) else return @no_such_offer())
-    :take => @adopt(@offered(operands) else return @no_such_offer())
+    :show => @laid_out(@numbered_offer_lines(operands) else return @no_such_offer())
+    :choose => @finish(@numbered_offer_lines(operands) else return @no_such_offer())
+    :take => @adopt(@numbered_offer(operands) else return @no_such_offer())
     :draft => @show_draft()
     :break => @set(operands, :line)
     :stanza => @set(operands, :stanza)
@@ -116,7 +87,7 @@ fn Session.obey(edit self, command: Command, operands: [Str]) -> List<Text> {
     :page => @position()
     :text => view.marked_page(@page, @board.marks.map(_ => Mark.open))
     :done => @finish_with_kept_words()
-    :help => Command.all.map(each => "  {each.usage.pad_end(19)}{each.purpose}") + naming_help
+    :help => commands.help()
     :quit => {
       @is_over = true
       []
@@ -182,7 +153,15 @@ fn Session.look_again(edit self) -> List<Text> {
   ["I haven't found any others.", ""] + @advice()
 }
 
-fn Session.offered_poem(self, operands: [Str]) -> List<List<Size>>? {
+// The offer that has the typed number, as the partner found it, without the writer's settings.
+fn Session.numbered_offer(self, operands: [Str]) -> Offer? {
+  [digits] = operands else return none
+  number = try digits.to_int()
+  if 1 <= number <= @board.offers.size { @board.offers[number - 1] } else { none }
+}
+
+// That offer's lines as the writer sees them, with the settings.
+fn Session.numbered_offer_lines(self, operands: [Str]) -> List<List<Size>>? {
   // The list counts from 1, and every number on it has its poem.
   claim every at, offer in @board.offers {
     if operands.size == 1 and operands[0].to_int() == at + 1 {
@@ -192,13 +171,7 @@ fn Session.offered_poem(self, operands: [Str]) -> List<List<Size>>? {
 
   claim if result is some(poem) { honors(read_through(poem), @board.marks) }
 
-  @board.as_set(try @offered(operands)).lines()
-}
-
-fn Session.offered(self, operands: [Str]) -> Offer? {
-  [digits] = operands else return none
-  number = try digits.to_int()
-  if 1 <= number <= @board.offers.size { @board.offers[number - 1] } else { none }
+  @board.as_set(try @numbered_offer(operands)).lines()
 }
 
 fn Session.no_such_offer(self) -> List<Text> { ["No poem has that number."] + @advice() }

@@ -49,32 +49,6 @@ test "a line that can't be acted on gets a hint" {
   expect reply_to(["\u{1b}x"]) == "I don't know the command \"\u{fffd}x\". Type help for the list."
 }
 
-test "help lists every command, and says how to name words" {
-  expect reply_to(["help"]) == """
-      keep WORD...       keep words for the poem
-      strike WORD...     strike words out
-      free WORD...       make kept or struck words undecided again, without using a turn
-      pass               let me take a turn
-      undo               take back your last move, and my reply
-      more               ask for other poems
-      show N             see poem N on the emptied page
-      choose N           finish with poem N
-      take N             keep the words and lines of poem N as your draft, and go on
-      draft              see the kept words as a poem, and whether they fit my patterns
-      break WORD...      begin a line at each of these kept words
-      stanza WORD...     begin a stanza at each of these kept words
-      join WORD...       run each of these kept words on from the word before it
-      swap WORD [OTHER]  list what could replace a kept word, or replace it with OTHER
-      page               see the page as it stands
-      text               see the page as it was
-      done               finish with just the kept words
-      help               see this list
-      quit               leave without a poem
-    A WORD is spelled as on the page, and sea#2 is the second "sea".
-    It can also be a stretch, as in cold..rain, or whole lines, as in @3 or @3-5.
-    """
-}
-
 test "an offer can be seen in place, and chosen" {
   poem = """
 
