@@ -96,6 +96,17 @@ fn play(options: Str, prose: Str, moves: Str = "") -> Text {
   game.stdout
 }
 
+const readme: Str = embed "../README.md"
+
+test "README.md's short game prints what it shows" with scenarios {
+  with_tool(() => {
+    // Its shell lines quote just the page and the moves.
+    shell = readme.split_text("```").list()[1].replace(`\n`, "\n")
+    [_, prose, _, moves, _] = shell.split('\'').list() else panic("no page and moves")
+    expect readme.contains("```text{play("", prose, moves).trim_end()}\n```")
+  })
+}
+
 test "a game that ends by itself has the suggestion's lines, and can't be undone" with scenarios {
   with_tool(() => {
     expect play("", "We\nsleep. Rain\nfalls.\n", "keep @1-3\nundo\n") == """
